@@ -1,0 +1,1 @@
+# files: legacy/fantasy_league.py

@@ -1,0 +1,37 @@
+// The commissioner's older Python module, legacy/fantasy_league.py. commissioner.py is the glue.
+import ./league { Bid, Dollars, Team }
+
+pub table Position | label: Str {
+  qb               | "QB"
+  rb               | "RB"
+  wr               | "WR"
+  te               | "TE"
+  k                | "K"
+}
+
+pub type RosterFault = full | too_few(Position) | too_many(Position)
+
+// Why a bid was refused. If several of these apply, both processings give the first.
+pub type Refusal =
+  | owned(by: Text)  // The player was on this manager's roster when the night began.
+  | taken(by: Size)  // The player has gone tonight, to the bid at this index.
+  | drop_missing
+  | over_budget(left: Dollars)
+  | roster(RosterFault)
+
+pub data Results {
+  awards: List<Size>,  // The indexes of the winning bids, in the order that they were awarded.
+  refusals: List<Refusal?>,  // One for each bid, which is none if it won.
+}
+
+// The old module's own rosters, budgets and priority order, which stay in Python.
+pub foreign type OldLeague
+
+pub port Commissioner {
+  check_roster(positions: [Position]) readonly -> RosterFault?
+
+  // In both directions, teams are in priority order.
+  OldLeague.open(positions: Map<Text, Position>, teams: [Team]) -> OldLeague
+  OldLeague.teams(self) readonly -> List<Team>
+  OldLeague.process(edit self, bids: [Bid]) -> Results
+}
