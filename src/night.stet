@@ -1,0 +1,108 @@
+// The record of one waiver night. It makes sure that each award is allowed, and leaves the choice
+// of winners to its caller, so it serves for both processings.
+import ./commissioner { Refusal }
+import ./league { Bid, League }
+
+pub type Night {
+  pub readonly bids: List<Bid>,
+  pub readonly opening: League,  // As it stood when the night began.
+  pub readonly league: League,   // As it stands now.
+
+  // The index of the bid that won each player, in the order of the awards.
+  pub readonly winners: Map<Text, Size>,
+
+  // Why each bid was refused when its turn first came. It stays here if the bid wins later.
+  pub readonly refusals: Map<Size, Refusal>,
+}
+  // Each award went to a bid for that player, who was unowned when the night began.
+  claim every player, index in @winners {
+    index < @bids.size and @bids[index].player == player and not @opening.owners.has(player)
+  }
+
+  // Nobody has a player without having started with him or won him.
+  claim every player, owner in @league.owners {
+    @opening.owners.get(player) == owner
+      or (@winners.get(player) is some(index) and @bids[index].manager == owner)
+  }
+
+  // Managers still have each player that they started with or won, unless a winning bid of their
+  // own dropped him.
+  claim every player, owner in @opening.owners {
+    @league.owners.get(player) == owner or is_dropped(@bids, @winners.values(), owner, player)
+  }
+  claim every player, index in @winners {
+    @league.owners.get(player) == @bids[index].manager
+      or is_dropped(@bids, @winners.values(), @bids[index].manager, player)
+  }
+
+  // Managers have paid for their winning bids, and for nothing else.
+  claim every manager, budget in @opening.budgets {
+    @league.budgets.get(manager) is some(left)
+      and left == budget - spent(@bids, @winners.values(), manager)
+  }
+
+spec fn is_dropped(bids: [Bid], awards: [Size], manager: Text, player: Text) -> Bool {
+  any index in awards {
+    bids.get(index) is some(bid) and bid.manager == manager and bid.drop == player
+  }
+}
+
+spec fn spent(bids: [Bid], awards: [Size], manager: Text) -> Int {
+  awards.sum(index => if bids.get(index) is some(bid) and bid.manager == manager {
+    bid.amount
+  } else {
+    0
+  })
+}
+
+pub fn Night.new(take opening: League, take bids: List<Bid>) -> Night {
+  Night { bids, opening, league: opening, winners: Map(), refusals: Map() }
+}
+
+// The indexes of the winning bids, in the order that they were awarded.
+pub fn Night.awards(self) -> List<Size> { @winners.values() }
+
+pub fn Night.has_won(self, index: Size) -> Bool { @winners.get(@bids[index].player) == index }
+
+pub fn Night.won_on_second_look(self, index: Size) -> Bool {
+  @has_won(index) and @refusals.has(index)
+}
+
+// The player is free, and the manager has both the player to drop and the money.
+pub spec fn Night.can_award(self, index: Int) -> Bool {
+  @bids.get(index) is some(bid)
+    and not @opening.owners.has(bid.player)
+    and not @winners.has(bid.player)
+    and (bid.drop is none
+      or (bid.drop is some(dropped) and @league.owners.get(dropped) == bid.manager))
+    and @league.budgets.get(bid.manager) is some(budget)
+    and bid.amount <= budget
+}
+
+// What stops a bid from being awarded now, apart from the commissioner's roster checks. A player
+// who was dropped tonight counts as owned, since the other managers had no chance to bid for him.
+pub fn Night.obstacle(self, index: Size) -> Refusal? {
+  claim (result is none) == @can_award(index)
+
+  bid = @bids[index]
+  if @opening.owners.get(bid.player) is some(owner) { return :owned(owner) }
+  if @winners.get(bid.player) is some(winner) { return :taken(winner) }
+  if not @league.can_drop(bid) { return :drop_missing }
+  if not @league.can_pay(bid) { return :over_budget(@league.budget(bid.manager)) }
+  none
+}
+
+pub fn Night.award(edit self, index: Size) {
+  proved require @can_award(index)
+
+  claim @has_won(index) and @winners.values() == (old @winners).values() + [index]
+
+  @league.award(@bids[index])
+  @winners[@bids[index].player] = index
+}
+
+pub fn Night.refuse(edit self, index: Size, take refusal: Refusal) {
+  require not @refusals.has(index)
+
+  @refusals[index] = refusal
+}
