@@ -96,6 +96,9 @@ pub fn Night.award(edit self, index: Size) {
   proved require @can_award(index)
 
   claim @has_won(index) and @winners.values() == (old @winners).values() + [index]
+  claim @league.priority
+    == (old @league.priority).filter(other => other != @bids[index].manager)
+      + [@bids[index].manager]
 
   @league.award(@bids[index])
   @winners[@bids[index].player] = index
