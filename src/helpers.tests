@@ -1,4 +1,5 @@
 // A small league that the tests share. A player's name begins with his position.
+import random
 import ./commissioner { Position }
 import ./league { Bid, Dollars, Team }
 
@@ -23,3 +24,18 @@ pub fn positions() -> Map<Text, Position> {
 pub fn bid(manager: Str, amount: Dollars, player: Str, drop: Text? = none) -> Bid {
   Bid { manager, player, amount, drop }
 }
+
+// A crowded night, with so few amounts and players that bids often tie or depend on each other.
+// Some are for owned players, or drop one that the manager doesn't have.
+pub fn random_bids(edit rng: random.Rng) -> List<Bid> {
+  List.filled_by(rng.below(16), _ => {
+    manager = pick(edit rng, ["Ada", "Ben", "Cy"])
+    players = free_agents + ["RB 1 of Ada", "K 1 of Ben", "WR 1 of Cy"]
+    drops = free_agents
+      + ["RB 1", "RB 2", "WR 1", "WR 2", "K 1", "QB 1"].map(slot => "{slot} of {manager}")
+    drop: Text? = if rng.chance(0.2) { none } else { pick(edit rng, drops) }
+    bid(manager, rng.below(4), pick(edit rng, players), drop)
+  })
+}
+
+fn pick(edit rng: random.Rng, names: [Text]) -> Text { names[rng.below(names.size)] }
