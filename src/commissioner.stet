@@ -1,4 +1,5 @@
 // The commissioner's older Python module, legacy/fantasy_league.py. commissioner.py is the glue.
+import json { Json }
 import ./league { Bid, Dollars, Team }
 
 pub table Position | label: Str {
@@ -9,7 +10,23 @@ pub table Position | label: Str {
   k                | "K"
 }
 
+Position is Json {
+  qb as "QB"
+  rb as "RB"
+  wr as "WR"
+  te as "TE"
+  k as "K"
+}
+
 pub type RosterFault = full | too_few(Position) | too_many(Position)
+
+pub fn RosterFault.description(self) -> Text {
+  match self {
+    :full => "too many players"
+    :too_few(position) => "too few players at {position.label}"
+    :too_many(position) => "too many players at {position.label}"
+  }
+}
 
 // Why a bid was refused. If several of these apply, both processings give the first.
 pub type Refusal =

@@ -1,4 +1,5 @@
 // Who owns whom, what each manager has left to spend, and the priority order.
+import json { Json }
 
 pub type Dollars = Int where it >= 0
 
@@ -7,6 +8,9 @@ pub data Team { manager: Text, budget: Dollars, roster: List<Text> }
 // What managers call a claim, since that word is taken in Stet: an offer for a player, and perhaps
 // someone to drop if it wins.
 pub data Bid { manager: Text, player: Text, amount: Dollars, drop: Text? = none }
+
+Team is Json
+Bid is Json { amount as "bid" }
 
 pub type Conflict = manager_twice(Text) | player_twice(Text)
 
