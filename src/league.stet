@@ -87,6 +87,10 @@ pub fn League.award(edit self, bid: Bid) {
   if bid.drop is some(dropped) { @owners.swap_remove(dropped) }
   @owners[bid.player] = bid.manager
   @budgets[bid.manager] -= bid.amount
-  @priority.retain(other => other != bid.manager)
-  @priority.push(bid.manager)
+  rotate(edit @priority, bid.manager)
+}
+
+pub fn rotate(edit priority: List<Text>, winner: Str) {
+  priority.retain(other => other != winner)
+  priority.push(winner)
 }

@@ -1,7 +1,7 @@
 // The record of one waiver night. It makes sure that each award is allowed, and leaves the choice
 // of winners to its caller, so it serves for both processings.
 import ./commissioner { Refusal }
-import ./league { Bid, League }
+import ./league { Bid, League, rotate }
 
 pub type Night {
   pub readonly bids: List<Bid>,
@@ -66,6 +66,19 @@ pub fn Night.has_won(self, index: Size) -> Bool { @winners.get(@bids[index].play
 
 pub fn Night.won_on_second_look(self, index: Size) -> Bool {
   @has_won(index) and @refusals.has(index)
+}
+
+// The priority order as it stood just before this bid was awarded.
+pub fn Night.priority_before(self, winner: Size) -> List<Text> {
+  require @has_won(winner)
+
+  var order = copy @opening.priority
+  for index in @awards() {
+    if index == winner { break }
+    rotate(edit order, @bids[index].manager)
+  }
+
+  order
 }
 
 // The player is free, and the manager has both the player to drop and the money.

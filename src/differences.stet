@@ -1,0 +1,179 @@
+// Finds the bids that ended differently, and traces each to the change of rule that it began with.
+import ./commissioner { Position, Refusal }
+import ./league { Bid }
+import ./replay { Side, Week }
+import ./season { Season }
+
+// One of a season's bids. Both numbers count from 0.
+pub data BidId { week: Size, index: Size }
+
+// Two equal bids, which were taken in opposite orders because the manager of `legacy_first` had
+// already won that night. They need not be for the same player.
+pub data Tie { legacy_first: BidId, shadow_first: BidId }
+
+// Where a run of differences begins.
+pub type Origin = tie_break(Tie) | second_look(BidId)
+
+// A number here is an earlier difference's position in the list.
+pub type Cause =
+  | rule(Origin)
+  | follows(Size)              // That one left a player, a roster or a budget different.
+  | follows_in_priority(Size)  // That one left the priority order different, which settled a tie.
+
+pub data Difference { id: BidId, won_under: Side, cause: Cause, origin: Origin }
+
+// Returns the differences week by week, in the old module's order. A cause is always earlier in
+// that order than its effect, so the trail can't go round in a circle.
+pub fn find(season: Season, weeks: [Week]) -> List<Difference> {
+  var tracer = Tracer { positions: season.players, weeks, found: [] }
+  for week, nights in weeks {
+    ids = changed_bids(nights).map(index => BidId { week, index })
+    for id in ids.sorted_by(each_id => tracer.turn(each_id)) { tracer.add(id) }
+  }
+
+  tracer.found
+}
+
+fn changed_bids(week: Week) -> List<Size> {
+  var changed = List<Size>()
+  for index in 0..week.legacy.bids.size {
+    if week.legacy.has_won(index) != week.shadow.has_won(index) { changed.push(index) }
+  }
+
+  changed
+}
+
+type Tracer { positions: read Map<Text, Position>, weeks: [Week], found: List<Difference> }
+
+fn Tracer.bid(self, id: BidId) -> read Bid { @weeks[id.week].legacy.bids[id.index] }
+
+// Sorts bids into the order in which the old module takes them.
+fn Tracer.turn(self, id: BidId) -> (Int, Int, Int, Int) {
+  bid = @bid(id)
+  (id.week, -bid.amount, @weeks[id.week].legacy.opening.place(bid.manager), id.index)
+}
+
+fn Tracer.count_before(self, id: BidId) -> Size {
+  @found.partition_point(difference => @turn(difference.id) < @turn(id))
+}
+
+fn Tracer.position_of(self, id: BidId) -> Size? {
+  position = @count_before(id)
+  if @found.get(position)?.id == id { position } else { none }
+}
+
+fn Tracer.add(edit self, id: BidId) {
+  won_under: Side = if @weeks[id.week].legacy.has_won(id.index) { :legacy } else { :shadow }
+  cause = @cause(id, won_under)
+  origin = match cause {
+    :rule(first) => first
+    :follows(earlier) | :follows_in_priority(earlier) => @found[earlier].origin
+  }
+
+  @found.push(Difference { id, won_under, cause, origin })
+}
+
+fn Tracer.cause(self, id: BidId, won_under: Side) -> Cause {
+  week = @weeks[id.week]
+  if week.night(won_under).won_on_second_look(id.index) { return :rule(:second_look(id)) }
+
+  lost_under = won_under.other()
+  :taken(index) = week.night(lost_under).refusals[id.index]
+    else return :follows(@cause_of_refusal(id, lost_under))
+
+  rival = BidId { week: id.week, index }
+  if week.would_win_tie(won_under, id.index, rival.index) {
+    return @cause_of_tie(match won_under {
+      :legacy => Tie { legacy_first: id, shadow_first: rival }
+      :shadow => Tie { legacy_first: rival, shadow_first: id }
+    })
+  }
+
+  // The rival was ahead under both processings, and something else stopped it under one of them.
+  :follows(@position_of(rival) else panic("only one bid can win a player"))
+}
+
+// Two equal bids were taken in opposite orders. If the night began with their managers in the same
+// order under both processings, the tie-break did that. Otherwise the cause lies further back.
+fn Tracer.cause_of_tie(self, tie: Tie) -> Cause {
+  week = tie.legacy_first.week
+  managers = [@bid(tie.legacy_first).manager, @bid(tie.shadow_first).manager]
+  opening = @weeks[week].shadow.opening
+  if opening.place(managers[0]) < opening.place(managers[1]) { return :rule(:tie_break(tie)) }
+
+  // Of two managers, the one who won last is behind.
+  last_wins = Side.all.filter_map(side => @last_win(side, managers, week))
+  if last_wins.filter_map(id => @position_of(id)).max() is some(earlier) {
+    return :follows_in_priority(earlier)
+  }
+
+  // Both of those bids won under both processings, so it was on one night, in opposite orders.
+  [legacy_last, shadow_last] = last_wins else panic("the priority order changes only by awards")
+  if @weeks[shadow_last.week].shadow.won_on_second_look(shadow_last.index) {
+    return :follows_in_priority(@cause_of_refusal(shadow_last, :shadow))
+  }
+
+  @cause_of_tie(Tie { legacy_first: shadow_last, shadow_first: legacy_last })
+}
+
+fn Tracer.last_win(self, side: Side, managers: [Text], before_week: Size) -> BidId? {
+  for week in reverse 0..before_week {
+    night = @weeks[week].night(side)
+    for index in night.awards().reversed() {
+      if managers.has(night.bids[index].manager) { return BidId { week, index } }
+    }
+  }
+
+  none
+}
+
+// Returns the latest difference that helped to get this bid refused on one side only.
+fn Tracer.cause_of_refusal(self, id: BidId, side: Side) -> Size {
+  bid = @bid(id)
+  refusal = @weeks[id.week].night(side).refusals[id.index]
+  earlier = @found[..@count_before(id)]
+  culprit = earlier.find_last_where(difference => {
+    push = @push_toward(refusal, bid, @bid(difference.id))
+    (if difference.won_under == side { push > 0 } else { push < 0 })
+      and @was_awarded_before(difference, id)
+  })
+
+  // With no culprit, a bid that won under both was held up until a second look. That takes a
+  // difference in the manager's own team.
+  culprit
+    else earlier.find_last_where(difference => @bid(difference.id).manager == bid.manager)
+    else panic("the two processings refuse a bid alike until its team or its player differs")
+}
+
+// How much awarding `awarded` does to bring about this refusal of `bid`. It's negative if the award
+// helps to avoid it.
+fn Tracer.push_toward(self, refusal: Refusal, bid: Bid, awarded: Bid) -> Int {
+  if refusal is not :owned(_) and awarded.manager != bid.manager { return 0 }
+
+  match refusal {
+    :owned(_) => net_gain(awarded, player => player == bid.player)
+    :drop_missing => -net_gain(awarded, player => bid.drop == player)
+    :over_budget(_) => awarded.amount
+    :roster(:full) => net_gain(awarded, _ => true)
+    :roster(:too_many(position)) => net_gain(awarded, player => @positions[player] == position)
+    :roster(:too_few(position)) => -net_gain(awarded, player => @positions[player] == position)
+    :taken(_) => panic("a bid whose player was taken is traced through its rival")
+  }
+}
+
+// How many more of the players that count a winning bid leaves on the roster.
+fn net_gain(bid: Bid, counts: fn(Str) -> Bool) -> Int {
+  added = if counts(bid.player) { 1 } else { 0 }
+  if bid.drop is some(dropped) and counts(dropped) { added - 1 } else { added }
+}
+
+// Whether a difference that's earlier in the old order had taken effect when this bid's turn came.
+// Another manager's has none until next week, and a second look can put off the manager's own.
+fn Tracer.was_awarded_before(self, difference: Difference, id: BidId) -> Bool {
+  if difference.id.week < id.week { return true }
+
+  night = @weeks[id.week].night(difference.won_under)
+  own_awards = night.awards().filter(index => night.bids[index].manager == @bid(id).manager)
+  position = own_awards.find(difference.id.index) else return false
+  own_awards[..position].all(index => @turn(BidId { week: id.week, index }) < @turn(id))
+}

@@ -1,0 +1,122 @@
+import random
+import ./helpers { bid, positions, random_bids, teams }
+import ./replay { replay }
+
+fn trace(take weeks: List<List<Bid>>) -> List<Difference> {
+  season = Season(positions(), teams(), weeks)
+  find(season, replay(season))
+}
+
+fn id(week: Size, index: Size) -> BidId { BidId { week, index } }
+
+// Ada wins Cole, and then ties with Ben for Ames. He goes to Ada in the old league, and to Ben in
+// the new. Those are differences 0 and 1.
+fn tied_week() -> List<Bid> {
+  [bid("Ada", 9, "WR Cole", "WR 1 of Ada"), bid("Ada", 5, "RB Ames"), bid("Ben", 5, "RB Ames")]
+}
+
+fn causes_after_tie(take bids: List<Bid>) -> List<Cause> {
+  trace([tied_week(), bids])[2..].map(difference => difference.cause)
+}
+
+test "a bid that loses under both isn't a difference" {
+  expect trace([[bid("Ada", 5, "RB Ames"), bid("Ben", 5, "RB Ames")]]).is_empty()
+  expect trace([tied_week() + [bid("Cy", 1, "RB Ames")]]).size == 2
+}
+
+test "both sides of a tie begin with the tie-break" {
+  origin = Origin.tie_break(Tie { legacy_first: id(0, 1), shadow_first: id(0, 2) })
+  expect trace([tied_week()]) == [
+    Difference { id: id(0, 1), won_under: :legacy, cause: :rule(origin), origin },
+    Difference { id: id(0, 2), won_under: :shadow, cause: :rule(origin), origin },
+  ]
+}
+
+test "a tie spreads through a drop, a budget or a roster spot" {
+  expect causes_after_tie([bid("Ada", 1, "RB Bell", "RB Ames")]) == [:follows(0)]
+  expect causes_after_tie([bid("Ben", 96, "WR Dunn", "WR 1 of Ben")]) == [:follows(1)]
+  expect causes_after_tie([bid("Ada", 1, "WR Dunn")]) == [:follows(0)]
+  expect causes_after_tie([bid("Ben", 1, "RB Bell", "WR 1 of Ben")]) == [:follows(1)]
+}
+
+test "a tie spreads to a manager who had no part in it" {
+  bids = [bid("Cy", 1, "RB Bell"), bid("Ada", 2, "RB Bell", "RB Ames")]
+  expect causes_after_tie(bids) == [:follows(0), :follows(2)]
+}
+
+test "a tie spreads through a player who was dropped in only one league" {
+  found = trace([tied_week(), [bid("Ada", 1, "RB Bell", "RB Ames")], [bid("Cy", 1, "RB Ames")]])
+  expect found[3].id == id(2, 0) and found[3].cause == :follows(2)
+  expect found[3].origin == found[0].origin
+}
+
+test "a tie spreads through the priority order" {
+  bids = [bid("Ada", 1, "K Eng", "K 1 of Ada"), bid("Ben", 1, "K Eng", "K 1 of Ben")]
+  expect causes_after_tie(bids) == [:follows_in_priority(1), :follows_in_priority(1)]
+}
+
+test "the cause is the difference that mattered, and not just the manager's latest" {
+  found = trace([tied_week(), [bid("Ada", 1, "K Eng")], [bid("Ada", 1, "RB Bell", "RB Ames")]])
+  expect found.map(difference => difference.cause)[2..] == [:follows(0), :follows(0)]
+}
+
+test "a tie for different players changes no result, but can settle a later one" {
+  found = trace([
+    [bid("Ada", 9, "WR Cole", "WR 1 of Ada"), bid("Ada", 5, "RB Ames"), bid("Ben", 5, "RB Bell")],
+    [bid("Ada", 1, "K Eng", "K 1 of Ada"), bid("Ben", 1, "K Eng", "K 1 of Ben")],
+  ])
+
+  cause = Cause.rule(:tie_break(Tie { legacy_first: id(0, 1), shadow_first: id(0, 2) }))
+  expect found.map(difference => (difference.id, difference.cause))
+    == [(id(1, 0), cause), (id(1, 1), cause)]
+}
+
+test "a second look is an origin of its own" {
+  found = trace([
+    [bid("Ada", 9, "RB Ames", "K 1 of Ada"), bid("Ada", 2, "K Eng"), bid("Ben", 1, "RB Ames")],
+  ])
+  expect found.map(difference => difference.cause) == [:rule(:second_look(id(0, 0))), :follows(0)]
+}
+
+// Checks a crowded season's differences against the nights' own records.
+fn check_random_season(seed: i128) {
+  var rng = random.new(seed)
+  season = Season(positions(), teams(rng.below(20)), List.filled_by(6, _ => random_bids(edit rng)))
+  weeks = replay(season)
+  found = find(season, weeks)
+  for week, nights in weeks {
+    for index in 0..nights.legacy.bids.size {
+      winners = Side.all.filter(side => nights.night(side).awards().has(index))
+      listed =
+        found.filter(each_one => each_one.id == id(week, index)).map(each_one => each_one.won_under)
+      expect listed == if winners.size == 1 { winners } else { [] }
+    }
+  }
+
+  for position, difference in found {
+    match difference.cause {
+      :follows(earlier) | :follows_in_priority(earlier) => expect earlier < position
+      :rule(:second_look(late)) => expect late == difference.id and difference.won_under == :shadow
+      :rule(:tie_break(tie)) => check_tie(weeks[tie.legacy_first.week], tie)
+    }
+  }
+}
+
+// The bids are equal, and the manager who was ahead under both had since won in the new league.
+fn check_tie(week: Week, tie: Tie) {
+  bids = week.legacy.bids
+  (ahead, behind) = (bids[tie.legacy_first.index], bids[tie.shadow_first.index])
+  expect tie.legacy_first.week == tie.shadow_first.week and ahead.amount == behind.amount
+  for side in Side.all {
+    opening = week.night(side).opening
+    expect opening.place(ahead.manager) < opening.place(behind.manager)
+  }
+
+  awards = week.shadow.awards()
+  position = awards.find(tie.shadow_first.index) else panic("it didn't win")
+  expect awards[..position].any(index => bids[index].manager == ahead.manager)
+}
+
+test "every changed result is listed once, with a cause that came before it" (seed: u64) {
+  check_random_season(seed)
+}
