@@ -13,7 +13,7 @@ const managers: List<Text> = ["Ada", "Ben", "Cleo", "Dev", "Esme", "Femi", "Gus"
 const draft_slots: List<Position> = [:qb, :rb, :rb, :rb, :wr, :wr, :wr, :te, :k]
 
 // People bid round numbers, which is why ties are common.
-const usual_amounts: List<Dollars> = [0, 1, 2, 3, 5, 8, 10, 12, 15, 20, 25]
+const usual_amounts: List<Dollars> = [0, 1, 5, 5, 10, 10, 20]
 
 const first_names: List<Text> = [
   "Amos", "Boone", "Cyrus", "Dax", "Elroy", "Fitz", "Grady", "Hollis", "Ike", "Jett",
@@ -78,7 +78,7 @@ fn invent_bids(edit rng: Rng, players: [Player], teams: [Team]) -> List<Bid> {
   for team in teams.sorted_by(team => team.manager[..]) {
     roster = players.filter(player => team.roster.has(player.name))
     var wishes = List<Bid>()
-    for position in rng.sample(Position.all, rng.below(3)) {
+    for position in rng.sample(Position.all, rng.between(1, 3)) {
       wishes.append(bids_for_position(edit rng, team, position, roster, unowned))
     }
 
@@ -98,7 +98,7 @@ fn bids_for_position(
   unowned: [Player],
 ) -> List<Bid> {
   // Now and then a manager gives up someone at another position, which the checks may refuse.
-  drops_anyone = rng.chance(0.2)
+  drops_anyone = rng.chance(0.1)
   spare = roster.filter(player => drops_anyone or player.position == position)
   weakest = spare.min_by(player => player.form) else panic("a legal roster has every position")
   targets = unowned.filter(player => player.position == position and player.form > weakest.form)
