@@ -1,31 +1,88 @@
 // The command line. It reads a season or invents one, and prints the result.
 import cli
 import io
+import system
+import ./account { account }
+import ./comparison { Comparison }
 import ./invent { invent }
+import ./season { Season }
 
-const program = "waivers"
+const default_seed = 7  // In this season, all of the differences come from one tie.
 
 // Replays a fantasy football season's waiver claims through the old and the new processing.
 data Options { command: Command }
 
 type Command =
+  | replay(Replay)  // report the claims that end differently
   | invent(Invent)  // print an invented season as JSON
 
+data Replay {
+  file: cli.FileOrDash?,  // a season in JSON, or - for standard input; by default, an invented one
+  seed: Int?,             // which season to invent
+  manager: Text?,         // print only this manager's account
+} where file is none or seed is none, "give FILE or --seed, but not both"
+
 data Invent {
-  seed: Int = 1,  // which season to invent
+  seed: Int = default_seed,  // which season to invent
 }
 
 Options is cli.Cli { command as "COMMAND" }
+
+Replay is cli.Cli {
+  file as "FILE", seed as "--seed N", manager as "--manager NAME"
+}
+
 Invent is cli.Cli { seed as "--seed N" }
 
-fn main() -> u8 {
-  options = cli.read<Options>(program) catch e { return cli.report(e) }
-  output = match options.command {
+data Failure { exit_code: u8, message: Text }
+
+fn load(request: Replay) -> Season {
+  file = request.file else return invent(request.seed else default_seed)
+  source = io.reader_or_stdin(file.path()).read_all() catch e {
+    fail Failure { exit_code: 2, message: "{e}" }
+  }
+
+  Season.read(source) catch e {
+    fail Failure { exit_code: 2, message: "the season is invalid: {e.message}" }
+  }
+}
+
+fn report(request: Replay) -> Text {
+  loaded = load(request)
+  managers = loaded.teams.map(team => team.manager).sorted()
+  if request.manager is some(name) and not managers.has(name) {
+    fail Failure {
+      exit_code: 2,
+      message: "{name} isn't one of the managers: {managers.join(", ")}",
+    }
+  }
+
+  compared = Comparison.of(loaded) catch e {
+    fail Failure {
+      exit_code: 1,
+      message: "the old module broke a league rule in week {e.week + 1}",
+    }
+  }
+
+  if request.manager is some(name) { return account(compared, name) }
+  managers.map(name => account(compared, name)).join("\n")
+}
+
+fn run(command: Command) {
+  output = match command {
+    :replay(request) => report(request)
     :invent(request) => invent(request.seed).to_json() + "\n"
   }
 
   io.with_stdout(add => add(output)) catch e {
-    return io.report(3, "{program}: the output is incomplete: {e}")
+    fail Failure { exit_code: 3, message: "the output is incomplete: {e}" }
+  }
+}
+
+fn main() -> u8 {
+  options = cli.read<Options>("waivers") catch e { return cli.report(e) }
+  run(options.command) catch e {
+    return io.report(e.exit_code, "waivers: {system.unquoted_line(e.message)}")
   }
 
   0

@@ -1,8 +1,53 @@
 // These tests run the real main on a simulated machine.
 import server/scenarios { CommandResult, run_command, start_command }
-import ./season { Season }
+import ./commissioner { OldLeague, Results }
 
-fn with_tool(scene: fn()) { scenarios.run(main, autostart: false, scene) }
+const example: [u8] = embed "../examples/three-weeks.json"
+const example_report: [u8] = embed "../examples/three-weeks.txt"
+
+fn with_tool(scene: fn()) {
+  scenarios.run(main, autostart: false, files: [("season.json", example)], scene)
+}
+
+fn refused(message: Str) -> CommandResult {
+  CommandResult { exit_code: 2, stderr: "waivers: {message}\n" }
+}
+
+test "the example season gives its report, from a file or from standard input" with scenarios {
+  with_tool(() => {
+    expected = CommandResult { stdout: example_report.utf8_lossy() }
+    expect run_command("replay season.json") == expected
+    expect run_command("replay -", input: example) == expected
+  })
+}
+
+test "--manager prints that account alone" with scenarios {
+  with_tool(() => {
+    printed = run_command("replay season.json --manager Ben").stdout
+    expect printed.starts_with("Account for Ben\n") and printed.count("Account for") == 1
+    expect example_report.contains(printed + "\nAccount for Cleo")
+  })
+}
+
+test "a season that can't be used is refused, with the reason" with scenarios {
+  with_tool(() => {
+    expect run_command("replay x") == refused(`"x": no such file or folder`)
+    expect run_command("replay season.json --manager Zed")
+      == refused("Zed isn't one of the managers: Ada, Ben, Cleo")
+    expect run_command("replay -", input: example.replace(`["Badger"`, `["Abbot"`))
+      == refused("the season is invalid: Abbot is in two roster spots")
+  })
+}
+
+test "nothing is reported if the old module breaks a rule" with scenarios {
+  with_tool(() => {
+    OldLeague.process.answer_next(Results { awards: [1, 2], refusals: [:drop_missing, none, none] })
+    expect run_command("replay season.json") == CommandResult {
+      exit_code: 1,
+      stderr: "waivers: the old module broke a league rule in week 1\n",
+    }
+  })
+}
 
 test "invent prints a season that can be read back" with scenarios {
   with_tool(() => {
@@ -13,7 +58,9 @@ test "invent prints a season that can be read back" with scenarios {
 
 test "a wrong command line is refused" with scenarios {
   with_tool(() => {
-    expect run_command(each("", "invent --seed x", "trade")).exit_code == 2
+    expect run_command(
+      each("", "invent --seed x", "trade", "replay season.json --seed 1")
+    ).exit_code == 2
     expect run_command("--help").stdout.contains("usage")
   })
 }

@@ -1,0 +1,59 @@
+Account for Ada
+---------------
+2 claims of yours ended differently. At the end of the season:
+  old: You have $55 left, and only here do you have Oxbow.
+  new: You have $80 left, and only here do you have Acre.
+
+#1 Week 1, choice 2: $10 for Nettles (RB), dropping Acre
+  old: Won.
+  new: Lost. Ben bid the same, and at that moment was number 1 in the priority order.
+       You were number 3.
+  why: In week 1, Ada and Ben both bid $10 for Nettles. Ada began the night ahead, which
+       is all that the old module looks at. But Ada had since won Quarry and gone to the
+       back, so the new processing put Ben first.
+
+#3 Week 2, choice 1: $15 for Oxbow (RB), dropping Nettles
+  old: Won.
+  new: Lost. When its turn came, Nettles wasn't yours to drop.
+  why: It follows from #1 (in week 1, Ada misses Nettles and doesn't drop Acre). That
+       goes back to the week 1 tie between Ada and Ben.
+
+Account for Ben
+---------------
+2 claims of yours ended differently. At the end of the season:
+  old: You have $5 left, and only here do you have Bale, Thistle.
+  new: You have $90 left, and only here do you have Bolt, Nettles.
+
+#2 Week 1, choice 1: $10 for Nettles (RB), dropping Bale
+  old: Lost. Ada bid the same, and when the night began was number 1 in the priority
+       order. You were number 2.
+  new: Won.
+  why: In week 1, Ada and Ben both bid $10 for Nettles. Ada began the night ahead, which
+       is all that the old module looks at. But Ada had since won Quarry and gone to the
+       back, so the new processing put Ben first.
+
+#5 Week 3, choice 1: $95 for Thistle (WR), dropping Bolt
+  old: Won.
+  new: Lost. When its turn came, you had only $90.
+  why: It follows from #2 (in week 1, Ben gains Nettles and drops Bale). That goes back
+       to the week 1 tie between Ada and Ben.
+
+Account for Cleo
+----------------
+2 claims of yours ended differently. At the end of the season:
+  old: You have $99 left, and only here do you have Cask, Croft.
+  new: You have $85 left, and only here do you have Oxbow, Yarrow.
+
+#4 Week 2, choice 1: $8 for Oxbow (RB), dropping Cask
+  old: Lost. Ada outbid you, with $15.
+  new: Won.
+  why: It follows from #3 (in week 2, Ada misses Oxbow and doesn't drop Nettles). That
+       goes back to the week 1 tie between Ada and Ben.
+
+#6 Week 3, choice 1: $6 for Yarrow (TE), dropping Croft
+  old: Lost. When its turn came, it would have left you with too few players at K.
+  new: Won on a second look. When its turn came, it would have left you with too few
+       players at K.
+  why: In week 3, Cleo's bid for Yarrow couldn't be met when its turn came, and the old
+       module never goes back to a claim. The new processing awarded it once Cleo had
+       won Vetch.

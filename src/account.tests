@@ -1,0 +1,73 @@
+// main.tests compares a whole report. These cover the wording that it doesn't reach.
+import random
+import ./helpers { bid, positions, random_bids, teams }
+import ./league { Bid }
+import ./season { Season }
+
+// The manager's account, on one line.
+fn account_of(manager: Str, take weeks: List<List<Bid>>) -> Text {
+  compared = Comparison.of(Season(positions(), teams(), weeks))
+  account(compared, manager).words().list().join(" ")
+}
+
+// Ames goes to Ada in the old league, and to Ben in the new.
+fn tied_week() -> List<Bid> {
+  [bid("Ada", 9, "WR Cole", "WR 1 of Ada"), bid("Ada", 5, "RB Ames"), bid("Ben", 5, "RB Ames")]
+}
+
+test "a manager with no differences is told so" {
+  expect account_of("Cy", [tied_week()]).ends_with("- Every claim of yours ended the same way.")
+  expect account_of("Cy", []).ends_with("- Every claim of yours ended the same way.")
+}
+
+test "a bid for an owned player names the owner" {
+  weeks = [tied_week(), [bid("Ada", 1, "RB Bell", "RB Ames")]]
+  expect account_of("Cy", weeks + [[bid("Cy", 1, "RB Ames")]])
+    .contains("old: Won. new: Lost. He was already on Ben's roster.")
+  expect account_of("Ben", weeks + [[bid("Ben", 1, "RB Ames")]])
+    .contains("old: Won. new: Lost. You already had him.")
+}
+
+test "a bid can lose to the same manager's other bid" {
+  bids = [bid("Ada", 3, "RB Bell", "RB Ames"), bid("Ada", 2, "RB Bell")]
+  expect account_of("Ada", [tied_week(), bids])
+    .contains("old: Lost. Another claim of yours had won him, for $3. new: Won.")
+}
+
+test "a later tie is explained by what changed the priority order" {
+  kickers = [bid("Ada", 1, "K Eng", "K 1 of Ada"), bid("Ben", 1, "K Eng", "K 1 of Ben")]
+  expect account_of("Ada", [tied_week(), kickers])
+    .contains("why: The priority order differed because of #2 (in week 1, Ben gains RB Ames).")
+
+  no_contest = tied_week()[..2] + [bid("Ben", 5, "RB Bell")]
+  expect account_of("Ada", [no_contest, kickers]).contains(
+    "why: In week 1, Ada bid $5 for RB Ames, and Ben bid the same for RB Bell, so the tie decided "
+      + "who ended further back in the priority order."
+  )
+}
+
+test "an account has each of its manager's changed claims, and no others" (seed: u64) {
+  var rng = random.new(seed)
+  bids = List.filled_by(5, _ => random_bids(edit rng))
+  compared = Comparison.of(Season(positions(), teams(rng.below(20)), bids))
+  for manager in ["Ada", "Ben", "Cy"] {
+    var expected = List<Text>()
+    for number, week in compared.weeks {
+      var choice = 0
+      for index, offer in bids[number] {
+        if offer.manager != manager { continue }
+        choice += 1
+        if week.legacy.awards().has(index) != week.shadow.awards().has(index) {
+          expected.push("Week {number + 1}, choice {choice}")
+        }
+      }
+    }
+
+    text = account(compared, manager)
+    listed = text.lines().filter(line => line.starts_with("#")).map(line => {
+      "{line.cut(':').0.cut(' ').1 else panic("an entry has a number and a week")}"
+    })
+
+    expect listed.sorted() == expected.sorted()
+  }
+}

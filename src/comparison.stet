@@ -1,0 +1,77 @@
+// A replayed season with its differences, and the wording that the reports share.
+import ./differences { BidId, Difference, Origin }
+import ./league { Bid, League }
+import ./replay { Side, Week }
+import ./season { Season }
+
+pub data Comparison { season: Season, weeks: List<Week>, differences: List<Difference> }
+
+pub fn Comparison.of(take season: Season) -> Comparison {
+  weeks = replay.replay(season)
+  found = differences.find(season, weeks)
+  Comparison { season, weeks, differences: found }
+}
+
+pub fn Comparison.bid(self, id: BidId) -> read Bid { @season.weeks[id.week][id.index] }
+
+pub fn Comparison.final_league(self, side: Side) -> League {
+  if @weeks.last() is some(week) { week.night(side).league } else { @season.opening() }
+}
+
+// What a difference means under the new processing, as in "Ada gains Otis Vetch".
+pub fn Comparison.headline(self, difference: Difference) -> Text {
+  bid = @bid(difference.id)
+  (add_verb, drop_verb) = match difference.won_under {
+    :legacy => ("misses", "doesn't drop")
+    :shadow => ("gains", "drops")
+  }
+
+  drop = if bid.drop is some(dropped) { " and {drop_verb} {dropped}" } else { "" }
+  "{bid.manager} {add_verb} {bid.player}{drop}"
+}
+
+pub fn Comparison.origin_title(self, origin: Origin) -> Text {
+  match origin {
+    :tie_break(tie) => {
+      (ahead, behind) = (@bid(tie.legacy_first), @bid(tie.shadow_first))
+      "the week {tie.legacy_first.week + 1} tie between {ahead.manager} and {behind.manager}"
+    }
+    :second_look(id) => "the week {id.week + 1} second look at {@bid(id).manager}'s claim"
+  }
+}
+
+// Says how the change of rule came into play.
+pub fn Comparison.origin_story(self, origin: Origin) -> Text {
+  match origin {
+    :tie_break(tie) => {
+      (ahead, behind) = (@bid(tie.legacy_first), @bid(tie.shadow_first))
+      earlier = @previous_win(ahead.manager, tie.shadow_first)
+      offers = if ahead.player == behind.player {
+        "{ahead.manager} and {behind.manager} both bid ${ahead.amount} for {ahead.player}."
+      } else {
+        "{ahead.manager} bid ${ahead.amount} for {ahead.player}, and {behind.manager} bid the same "
+          + "for {behind.player}, so the tie decided who ended further back in the priority order."
+      }
+
+      "In week {tie.legacy_first.week + 1}, {offers} {ahead.manager} began the night ahead, "
+        + "which is all that the old module looks at. But {ahead.manager} had since won "
+        + "{earlier.player} and gone to the back, so the new processing put {behind.manager} first."
+    }
+    :second_look(id) => {
+      bid = @bid(id)
+      "In week {id.week + 1}, {bid.manager}'s bid for {bid.player} couldn't be met when its turn "
+        + "came, and the old module never goes back to a claim. The new processing awarded it once "
+        + "{bid.manager} had won {@previous_win(bid.manager, id).player}."
+    }
+  }
+}
+
+// A manager's last winning bid before another award that night, under the new processing.
+fn Comparison.previous_win(self, manager: Str, award: BidId) -> read Bid {
+  night = @weeks[award.week].shadow
+  awards = night.awards()
+  position = awards.find(award.index) else panic("an origin's bid won under the new processing")
+  index = awards[..position].last_where(earlier => night.bids[earlier].manager == manager)
+    else panic("neither change of rule affects a manager who hasn't won yet")
+  night.bids[index]
+}
