@@ -1,3 +1,36 @@
+Waiver night replayed
+---------------------
+3 managers, 3 weeks, 8 claims.
+The new processing changes the result of 6 claims.
+
+How far apart the two leagues are after each week
+-------------------------------------------------
+Week  Claims  Changed  Players elsewhere  Budgets off  Priority order
+   1       3        2                  3            2  differs
+   2       2        2                  5            3  differs
+   3       3        2                  9            3  same
+
+What came of the week 1 tie between Ada and Ben
+-----------------------------------------------
+In week 1, Ada and Ben both bid $10 for Nettles. Ada began the night ahead, which is all
+that the old module looks at. But Ada had since won Quarry and gone to the back, so the
+new processing put Ben first. That changes 5 claims, for 3 managers. Under the new
+processing:
+
+#1  week 1           Ada misses Nettles and doesn't drop Acre
+#2  week 1           Ben gains Nettles and drops Bale
+#3  week 2  from #1  Ada misses Oxbow and doesn't drop Nettles
+#4  week 2  from #3  Cleo gains Oxbow and drops Cask
+#5  week 3  from #2  Ben misses Thistle and doesn't drop Bolt
+
+What came of the week 3 second look at Cleo's claim
+---------------------------------------------------
+In week 3, Cleo's bid for Yarrow couldn't be met when its turn came, and the old module
+never goes back to a claim. The new processing awarded it once Cleo had won Vetch. That
+changes 1 claim, for 1 manager. Under the new processing:
+
+#6  week 3    Cleo gains Yarrow and drops Croft
+
 Account for Ada
 ---------------
 2 claims of yours ended differently. At the end of the season:

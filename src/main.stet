@@ -5,9 +5,10 @@ import system
 import ./account { account }
 import ./comparison { Comparison }
 import ./invent { invent }
+import ./overview { overview }
 import ./season { Season }
 
-const default_seed = 7  // In this season, all of the differences come from one tie.
+const default_seed = 7  // Every difference in this season is traced to one tie.
 
 // Replays a fantasy football season's waiver claims through the old and the new processing.
 data Options { command: Command }
@@ -65,7 +66,8 @@ fn report(request: Replay) -> Text {
   }
 
   if request.manager is some(name) { return account(compared, name) }
-  managers.map(name => account(compared, name)).join("\n")
+  accounts = managers.map(name => account(compared, name))
+  ([overview(compared)] + accounts).join("\n")
 }
 
 fn run(command: Command) {

@@ -21,6 +21,28 @@ test "the example season gives its report, from a file or from standard input" w
   })
 }
 
+test "the default season shows one tie spreading" with scenarios {
+  with_tool(() => {
+    printed = run_command("replay").stdout
+    expect printed.count("What came of") == 1 and printed.count("Account for") == 8
+    expect printed.contains("That changes 35 claims, for 7 managers.")
+  })
+}
+
+test "an invented season replays the same from its file" with scenarios {
+  with_tool(() => {
+    saved = run_command("invent --seed 3").stdout
+    expect run_command("replay -", input: saved) == run_command("replay --seed 3")
+  })
+}
+
+test "an empty season has an empty report" with scenarios {
+  with_tool(() => {
+    printed = run_command("replay -", input: `{"players":{},"teams":[],"weeks":[]}`)
+    expect printed.exit_code == 0 and printed.stdout.contains("changes the result of 0 claims")
+  })
+}
+
 test "--manager prints that account alone" with scenarios {
   with_tool(() => {
     printed = run_command("replay season.json --manager Ben").stdout
