@@ -78,6 +78,29 @@ test "a second look is an origin of its own" {
   expect found.map(difference => difference.cause) == [:rule(:second_look(id(0, 0))), :follows(0)]
 }
 
+// After `tied_week`, Ben wins Bell in both leagues. But in the new one he has too many running
+// backs until he drops Ames, so that takes a second look.
+fn delayed_win() -> List<Bid> {
+  [bid("Ben", 5, "RB Bell", "WR 1 of Ben"), bid("Ben", 1, "QB Fox", "RB Ames")]
+}
+
+test "a win that was only delayed passes on its cause to a bid that depended on it" {
+  bids = delayed_win() + [bid("Ben", 4, "WR Dunn", "RB Bell"), bid("Cy", 2, "WR Dunn")]
+  found = trace([tied_week(), bids])
+  expect found[2].id == id(1, 2) and found[2].cause == :follows(1)
+}
+
+test "a win that was only delayed passes on its cause to a later tie" {
+  found = trace([
+    tied_week(),
+    delayed_win() + [bid("Cy", 3, "K Eng", "K 1 of Cy")],
+    [bid("Ben", 1, "WR Dunn", "WR 2 of Ben"), bid("Cy", 1, "WR Dunn", "WR 2 of Cy")],
+  ])
+
+  expect found[3..].map(difference => difference.cause)
+    == [:follows_in_priority(1), :follows_in_priority(1)]
+}
+
 // Checks a crowded season's differences against the nights' own records.
 fn check_random_season(seed: i128) {
   var rng = random.new(seed)

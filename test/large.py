@@ -1,0 +1,42 @@
+#!/usr/bin/env python3
+"""Replays a season that's far larger than a real league's, and checks that the report adds up."""
+
+import json
+import os
+import random
+import re
+import subprocess
+
+MANAGERS, WEEKS, CLAIMS_PER_WEEK = 100, 18, 1000
+SLOTS = ["QB", "RB", "RB", "RB", "WR", "WR", "WR", "TE", "K"]
+
+rng = random.Random(1)
+players = {f"Player {number}": SLOTS[number % len(SLOTS)] for number in range(2 * MANAGERS * len(SLOTS))}
+names = list(players)
+teams = [
+    {"manager": f"Manager {number}", "budget": 100, "roster": names[number * len(SLOTS):][:len(SLOTS)]}
+    for number in range(MANAGERS)
+]
+
+
+def random_claim():
+    team = rng.choice(teams)
+    drop = rng.choice(team["roster"] + [None])
+    return {"manager": team["manager"], "player": rng.choice(names), "bid": rng.randrange(10), "drop": drop}
+
+
+weeks = [[random_claim() for _ in range(CLAIMS_PER_WEEK)] for _ in range(WEEKS)]
+report = subprocess.run(
+    [os.environ["PROGRAM"], "replay", "-"],
+    input=json.dumps({"players": players, "teams": teams, "weeks": weeks}),
+    stdout=subprocess.PIPE,
+    text=True,
+    check=True,
+).stdout
+
+# Each difference appears once under its origin, and once in an account.
+total = int(re.search(r"changes the result of ([\d,]+) claims", report)[1].replace(",", ""))
+assert total > 0
+for pattern in [r"^ *#(\d+)  week ", r"^#(\d+) Week "]:
+    assert sorted(map(int, re.findall(pattern, report, re.MULTILINE))) == list(range(1, total + 1))
+assert report.count("Account for ") == MANAGERS
