@@ -35,6 +35,10 @@ pub fn find(season: Season, weeks: [Week]) -> List<Difference> {
 }
 
 fn changed_bids(week: Week) -> List<Size> {
+  claim every index in 0..week.legacy.bids.size {
+    result.has(index) == (week.legacy.has_won(index) != week.shadow.has_won(index))
+  }
+
   var changed = List<Size>()
   for index in 0..week.legacy.bids.size {
     if week.legacy.has_won(index) != week.shadow.has_won(index) { changed.push(index) }

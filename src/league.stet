@@ -37,6 +37,8 @@ pub fn League.of(teams: [Team]) -> League {
 }
 
 pub fn League.roster(self, manager: Str) -> List<Text> {
+  claim every player: Text { result.has(player) == (@owners.get(player) == manager) }
+
   @owners.keys().filter(player => @owners.get(player) == manager)
 }
 

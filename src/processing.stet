@@ -6,6 +6,11 @@ import ./night { Night }
 
 // Each manager's bids are in order of preference.
 pub fn process(take opening: League, bids: [Bid], positions: Map<Text, Position>) -> Night {
+  claim identical(result.opening, old opening) and result.bids == bids
+
+  // The night ends only when a look at every bid has found none that can be met.
+  claim last award_next returned none
+
   var night = Night(opening, bids)
   var faults = bids.map(bid => roster_fault(night.league, bid, positions))
   while award_next(edit night, faults) is some(winner) {
