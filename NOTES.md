@@ -19,3 +19,21 @@
 5. No award leaves me with a roster that the commissioner's checks refuse.
 6. My claim gets another look after every award, and the night doesn't end while it could be met.
 7. My account has every claim of mine that ended differently, and no others.
+
+## Other rules that a user would notice
+- Both processings get the same bids. Invented managers bid on what they see in the old league, so a
+  bid may name a player who is owned, or a drop who isn't theirs, in the new one. Such a bid loses.
+- A player who is dropped can't be claimed until the next week. One who was just won can be dropped
+  by another claim that night.
+- A bid of $0 is allowed. The winner pays the whole bid, and goes to the back even if nobody else bid.
+- The priority order carries over from week to week, and is never reset.
+- A claim that is waiting for a second look doesn't hold its player against lower bids.
+- The reason given for a lost claim is the one that applied when its turn first came.
+- Where several earlier differences contributed to one, the account names the latest. A tie that the
+  new rule turned round that night, or a second look, counts as a fresh origin, even if earlier
+  differences set the scene for it.
+- Two equal bids for different players can change the priority order without changing any result.
+  That shows in the weekly table, and is explained only if it later settles a tie.
+- A season is refused if it has an unknown field, player or manager, an illegal opening roster, or a
+  name that is blank or has a control character. Names have to match exactly.
+- An invented season has 8 managers, 14 weeks and budgets of $100.
