@@ -62,7 +62,11 @@ pub fn Night.new(take opening: League, take bids: List<Bid>) -> Night {
 // The indexes of the winning bids, in the order that they were awarded.
 pub fn Night.awards(self) -> List<Size> { @winners.values() }
 
-pub fn Night.has_won(self, index: Size) -> Bool { @winners.get(@bids[index].player) == index }
+pub fn Night.has_won(self, index: Size) -> Bool {
+  claim result == @winners.values().has(index)
+
+  @winners.get(@bids[index].player) == index
+}
 
 pub fn Night.won_on_second_look(self, index: Size) -> Bool {
   @has_won(index) and @refusals.has(index)
