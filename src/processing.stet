@@ -1,8 +1,9 @@
 // The new claim processing. It awards one bid at a time, and then looks at all the others again,
 // with the rosters, budgets and priority order that the award has left.
-import ./commissioner { Commissioner, Position, RosterFault }
+import ./commissioner { Position, RosterFault }
 import ./league { Bid, League }
 import ./night { Night }
+import ./roster_check { roster_fault }
 
 // Each manager's bids are in order of preference.
 pub fn process(take opening: League, bids: [Bid], positions: Map<Text, Position>) -> Night {
@@ -23,12 +24,6 @@ pub fn process(take opening: League, bids: [Bid], positions: Map<Text, Position>
   }
 
   night
-}
-
-// Asks the old module about the roster that this bid would leave.
-fn roster_fault(league: League, bid: Bid, positions: Map<Text, Position>) -> RosterFault? {
-  roster = league.roster(bid.manager).filter(player => bid.drop != player) + [bid.player]
-  Commissioner.check_roster(roster.map(player => positions[player]))
 }
 
 // Awards the best bid that can be met, and refuses those that would have gone before it. Returns

@@ -1,8 +1,9 @@
 // Runs a season's bids through both processings. Each keeps its own league from week to week.
-import ./commissioner { OldLeague, Results }
+import ./commissioner { OldLeague, Position, Results }
 import ./league { Bid, League, Team }
 import ./night { Night }
 import ./processing
+import ./roster_check { roster_fault }
 import ./season { Season }
 
 // `legacy` is the old Python module, and `shadow` is the new processing.
@@ -53,7 +54,8 @@ pub fn replay(season: Season) -> List<Week> {
   var weeks = List<Week>()
   for week, bids in season.weeks {
     results = old_league.process(bids)
-    legacy = audit(legacy_league, bids, results, old_league.teams()) else fail RuleBroken { week }
+    legacy = audit(legacy_league, bids, season.players, results, old_league.teams())
+      else fail RuleBroken { week }
     shadow = processing.process(shadow_league, bids, season.players)
     legacy_league = legacy.league
     shadow_league = shadow.league
@@ -64,14 +66,21 @@ pub fn replay(season: Season) -> List<Week> {
 }
 
 // Nothing is proved about Python, so this repeats its awards in a Night, where the rules are
-// proved. Returns none unless each one is allowed, and together they lead to the teams that Python
-// holds.
-fn audit(take opening: League, bids: [Bid], results: Results, teams: [Team]) -> Night? {
+// proved. Returns none unless each one is allowed and passes the roster checks, and together they
+// lead to the teams that Python holds.
+fn audit(
+  take opening: League,
+  bids: [Bid],
+  positions: Map<Text, Position>,
+  results: Results,
+  teams: [Team],
+) -> Night? {
   if results.refusals.size != bids.size { return none }
 
   var night = Night(opening, bids)
   for index in results.awards {
     if index >= bids.size or night.obstacle(index) is not none { return none }
+    if roster_fault(night.league, bids[index], positions) is not none { return none }
     night.award(index)
   }
 

@@ -64,7 +64,7 @@ test "the old module's teams have to be what its awards lead to" {
   opening = League.of(teams())
   ada = Team { manager: "Ada", budget: 95, roster: team("Ada").roster + ["RB Ames"] }
   ben = team("Ben")
-  expect audit(opening, bids, results, [ben, team("Cy"), ada]) is not none
+  expect audit(opening, bids, positions(), results, [ben, team("Cy"), ada]) is not none
 
   wrong_ben = each(
     Team { ..ben, roster: ben.roster.filter(player => player != "RB 1 of Ben") },
@@ -72,5 +72,33 @@ test "the old module's teams have to be what its awards lead to" {
     Team { ..ben, budget: 96 },
   )
 
-  expect audit(opening, bids, results, [wrong_ben, team("Cy"), ada]) is none
+  expect audit(opening, bids, positions(), results, [wrong_ben, team("Cy"), ada]) is none
+}
+
+// The old module reports these awards, and holds just the teams that they lead to.
+fn accepts_awards(bids: [Bid], awards: [Size]) -> Bool {
+  var after = League.of(teams()) catch _ { panic("the teams are valid") }
+  opening = after
+  for index in awards { after.award(bids[index]) }
+  held = after.priority.map(manager => {
+    Team { manager, budget: after.budget(manager), roster: after.roster(manager) }
+  })
+
+  results = Results { awards, refusals: List.filled(bids.size, none) }
+  audit(opening, bids, positions(), results, held) is not none
+}
+
+test "an old award can't leave a roster that the checks refuse" {
+  expect accepts_awards([bid("Ada", 5, "RB Ames")], [0])
+  expect not accepts_awards([bid("Ada", 5, "RB Ames", "K 1 of Ada")], [0])
+  expect not accepts_awards([bid("Ada", 5, "RB Ames"), bid("Ada", 4, "K Eng")], [0, 1])
+  expect not accepts_awards(
+    [bid("Ada", 5, "RB Ames"), bid("Ada", 4, "RB Bell", "WR 1 of Ada")],
+    [0, 1],
+  )
+}
+
+test "an old award can't leave a refused roster even until the next award" {
+  bids = [bid("Ada", 9, "RB Ames", "K 1 of Ada"), bid("Ada", 2, "K Eng")]
+  expect accepts_awards(bids, [1, 0]) and not accepts_awards(bids, [0, 1])
 }
