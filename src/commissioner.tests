@@ -1,5 +1,7 @@
 // These tests call the real Python module.
+import random
 import ./helpers { bid, positions, teams }
+import ./model { model_fault }
 
 fn old_night(bids: [Bid]) -> Results {
   var old_league = OldLeague.open(positions(), teams())
@@ -18,6 +20,16 @@ test "the roster check limits the size and each position" {
   expect Commissioner.check_roster(roster_of([3, 2, 2, 1, 1])) == :too_many(:qb)
   expect Commissioner.check_roster(roster_of([1, 2, 1, 1, 1])) == :too_few(:wr)
   expect Commissioner.check_roster(roster_of([1, 2, 2, 1, 0])) == :too_few(:k)
+}
+
+test "the roster check gives the model's answer for every mix of positions, in any order" {
+  var rng = random.new(1)
+  for mix in 0..6.pow(5) {
+    var roster = roster_of(List.filled_by(5, digit => mix / 6.pow(digit) % 6))
+    expect Commissioner.check_roster(roster) == model_fault(roster)
+    rng.shuffle(edit roster)
+    expect Commissioner.check_roster(roster) == model_fault(roster)
+  }
 }
 
 test "the highest bid wins, pays, drops its player and goes to the back" {

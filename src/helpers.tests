@@ -2,6 +2,7 @@
 import random
 import ./commissioner { Position }
 import ./league { Bid, Dollars, Team }
+import ./season { Season }
 
 // The roster has one free spot, room for one more running back, and no kicker to spare.
 pub fn team(manager: Str, budget: Dollars = 100) -> Team {
@@ -39,3 +40,8 @@ pub fn random_bids(edit rng: random.Rng) -> List<Bid> {
 }
 
 fn pick(edit rng: random.Rng, names: [Text]) -> Text { names[rng.below(names.size)] }
+
+pub fn random_season(seed: u64) -> Season {
+  var rng = random.new(seed)
+  Season(positions(), teams(rng.below(20)), List.filled_by(6, _ => random_bids(edit rng)))
+}

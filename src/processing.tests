@@ -1,6 +1,6 @@
 import random
 import ./helpers { bid, positions, random_bids, teams }
-import ./league { Team }
+import ./model { model_night }
 
 fn new_night(bids: [Bid]) -> Night { process(League.of(teams()), bids, positions()) }
 
@@ -68,42 +68,6 @@ test "the largest budget can be spent, but only once" {
   expect night.awards() == [0, 2] and night.refusals[1] == :over_budget(0)
 }
 
-// The rest of this file is a slow model of a night, which shares no code with the real one. It has
-// its own roster rules, and asks them about every bid after every award.
-fn is_legal_in_model(roster: [Text]) -> Bool {
-  limits = [("QB", 1, 2), ("RB", 2, 4), ("WR", 2, 4), ("TE", 1, 2), ("K", 1, 2)]
-  roster.size <= 10 and limits.all(((label, fewest, most)) => {
-    fewest <= roster.count(player => player.starts_with(label)) <= most
-  })
-}
-
-// Returns the winning bids in order. `standings` is in priority order.
-fn model_night(edit standings: List<Team>, bids: [Bid]) -> List<Size> {
-  var unavailable = standings.flat_map(team => team.roster), awards = List<Size>()
-  loop {
-    var choices = List<(Int, Int, Size, Team)>()
-    for place, team in standings {
-      for index, offer in bids {
-        if offer.manager != team.manager or offer.amount > team.budget { continue }
-        if unavailable.has(offer.player) { continue }
-        var roster = copy team.roster
-        if offer.drop is some(dropped) { roster.remove(roster.find(dropped) else continue) }
-        roster.push(offer.player)
-        if not is_legal_in_model(roster) { continue }
-        after = Team { ..team, roster, budget: team.budget - offer.amount }
-        choices.push((-offer.amount, place, index, after))
-      }
-    }
-
-    (_, place, index, after) =
-      choices.min_by(choice => (choice.0, choice.1, choice.2)) else return awards
-    standings.remove(place)
-    standings.push(after)
-    unavailable.push(bids[index].player)
-    awards.push(index)
-  }
-}
-
 test "several nights in a row match the model" (seed: u64) {
   var rng = random.new(seed)
   var standings = teams(rng.below(12))
@@ -111,7 +75,9 @@ test "several nights in a row match the model" (seed: u64) {
   for _ in 0..4 {
     bids = random_bids(edit rng)
     night = process(current, bids, positions())
-    expect night.awards() == model_night(edit standings, bids)
+    expected = model_night(:shadow, standings, bids, positions())
+    standings = expected.closing
+    expect night.awards() == expected.awards()
     expect night.league.priority == standings.map(team => team.manager)
     for team in standings {
       expect night.league.roster(team.manager).sorted() == team.roster.sorted()

@@ -1,6 +1,7 @@
 import random
 import ./commissioner { Commissioner }
-import ./helpers { bid, positions, random_bids, team, teams }
+import ./helpers { bid, positions, random_bids, random_season, team, teams }
+import ./model { model_season }
 
 test "each processing carries its own league into the next week" {
   weeks = replay(Season(positions(), teams(), [
@@ -21,6 +22,21 @@ test "both processings keep every roster legal" (seed: u64) {
       for entry in season.teams {
         roster = week.night(side).league.roster(entry.manager)
         expect Commissioner.check_roster(roster.map(player => season.players[player])) is none
+      }
+    }
+  }
+}
+
+test "both processings match the model in every award, reason and team" (seed: u64) {
+  season = random_season(seed)
+  weeks = replay(season)
+  for side in Side.all {
+    for week, expected in model_season(season, side) {
+      night = weeks[week].night(side)
+      expect night.awards() == expected.awards()
+      expect night.league == League.of(expected.closing)
+      for index in 0..night.bids.size {
+        expect night.refusals.get(index) == expected.first_turn(index).refusal
       }
     }
   }

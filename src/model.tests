@@ -1,0 +1,104 @@
+// A slow model of both processings, which shares no code with either. It has its own roster rules,
+// looks at one bid at a time, and keeps the teams as they stood at each look.
+import ./commissioner { Position, Refusal, RosterFault }
+import ./league { Bid, Team }
+import ./replay { Side }
+import ./season { Season }
+
+// One look at a bid, which won if it has no refusal. Teams are always in priority order.
+pub data Turn { index: Size, refusal: Refusal?, before: List<Team>, after: List<Team> }
+
+pub data ModelNight { opening: List<Team>, turns: List<Turn>, closing: List<Team> }
+
+pub fn ModelNight.awards(self) -> List<Size> {
+  @turns.filter(turn => turn.refusal is none).map(turn => turn.index)
+}
+
+// How many looks at other bids came before the first at this one.
+pub fn ModelNight.time_of(self, index: Size) -> Size {
+  @turns.find_where(turn => turn.index == index) else panic("every bid gets a turn")
+}
+
+pub fn ModelNight.first_turn(self, index: Size) -> read Turn { @turns[@time_of(index)] }
+
+pub fn place_in(teams: [Team], manager: Str) -> Size {
+  teams.find_where(team => team.manager == manager) else panic("there's no such manager")
+}
+
+pub fn team_in(teams: [Team], manager: Str) -> read Team { teams[place_in(teams, manager)] }
+
+pub fn owner_in(teams: [Team], player: Str) -> Text? {
+  teams.first_where(team => team.roster.has(player))?.manager
+}
+
+// The limits that README.md gives.
+pub fn model_fault(roster: [Position]) -> RosterFault? {
+  if roster.size > 10 { return :full }
+  for position in Position.all {
+    (fewest, most) = if position is :rb | :wr { (2, 4) } else { (1, 2) }
+    count = roster.count(other => other == position)
+    if count < fewest { return :too_few(position) }
+    if count > most { return :too_many(position) }
+  }
+
+  none
+}
+
+pub fn model_season(season: Season, side: Side) -> List<ModelNight> {
+  var nights = List<ModelNight>()
+  for bids in season.weeks {
+    opening = nights.last()?.closing else season.teams
+    night = model_night(side, opening, bids, season.players)
+    nights.push(night)
+  }
+
+  nights
+}
+
+pub fn model_night(
+  side: Side,
+  opening: [Team],
+  bids: [Bid],
+  positions: Map<Text, Position>,
+) -> ModelNight {
+  var night = ModelNight { opening, turns: [], closing: opening }
+  indexes = List.filled_by(bids.size, index => Size(index))
+  var waiting = copy indexes
+  loop {
+    order = if side is :legacy { night.opening } else { night.closing }
+    index = waiting.min_by(at => (-bids[at].amount, place_in(order, bids[at].manager), at))
+      else return night
+    waiting.retain(other => other != index)
+
+    before = night.closing
+    refusal = night.refusal(bids, bids[index], positions)
+    after = if refusal is none { after_award(before, bids[index]) } else { before }
+    night.turns.push(Turn { index, refusal, before, after })
+    night.closing = after
+    if refusal is none and side is :shadow {
+      waiting = indexes.filter(other => not night.awards().has(other))
+    }
+  }
+}
+
+fn ModelNight.refusal(self, bids: [Bid], bid: Bid, positions: Map<Text, Position>) -> Refusal? {
+  team = team_in(@closing, bid.manager)
+  if owner_in(@opening, bid.player) is some(owner) { return :owned(owner) }
+  for winner in @awards() {
+    if bids[winner].player == bid.player { return :taken(winner) }
+  }
+
+  if bid.drop is some(dropped) and not team.roster.has(dropped) { return :drop_missing }
+  if bid.amount > team.budget { return :over_budget(team.budget) }
+  roster = team_in(after_award(@closing, bid), bid.manager).roster
+  :roster(try model_fault(roster.map(player => positions[player])))
+}
+
+fn after_award(teams: [Team], bid: Bid) -> List<Team> {
+  var after = copy teams
+  var winner = after.remove(place_in(teams, bid.manager))
+  winner.budget -= bid.amount
+  winner.roster.retain(player => bid.drop != player)
+  winner.roster.push(bid.player)
+  after + [winner]
+}
