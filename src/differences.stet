@@ -86,7 +86,9 @@ fn Tracer.cause(self, id: BidId, won_under: Side) -> Cause {
     else return :follows(@cause_of_refusal(id, lost_under))
 
   rival = BidId { week: id.week, index }
-  if week.would_win_tie(won_under, id.index, rival.index) {
+
+  // Each took the player before the other's turn, so they're equal bids that changed places.
+  if week.night(won_under).refusals.get(rival.index) == :taken(id.index) {
     return @cause_of_tie(match won_under {
       :legacy => Tie { legacy_first: id, shadow_first: rival }
       :shadow => Tie { legacy_first: rival, shadow_first: id }

@@ -71,6 +71,20 @@ test "a tie for different players changes no result, but can settle a later one"
     == [(id(1, 0), cause), (id(1, 1), cause)]
 }
 
+test "an equal bid that had its turn first, and was refused, didn't lose a tie" {
+  found = trace([
+    tied_week() + [bid("Cy", 1, "WR Dunn", "WR 1 of Cy")],
+    [
+      bid("Ada", 1, "RB Bell", "RB Ames"),
+      bid("Ada", 1, "K Eng", "K 1 of Ada"),
+      bid("Cy", 1, "RB Bell"),
+    ],
+  ])
+
+  expect found[2..].map(difference => (difference.id, difference.cause))
+    == [(id(1, 0), :follows(0)), (id(1, 2), :follows(2))]
+}
+
 test "a second look is an origin of its own" {
   found = trace([
     [bid("Ada", 9, "RB Ames", "K 1 of Ada"), bid("Ada", 2, "K Eng"), bid("Ben", 1, "RB Ames")],

@@ -2,6 +2,7 @@
 import random
 import ./commissioner { Position }
 import ./league { Bid, Dollars, Team }
+import ./model { model_night, owner_in }
 import ./season { Season }
 
 // The roster has one free spot, room for one more running back, and no kicker to spare.
@@ -44,4 +45,30 @@ fn pick(edit rng: random.Rng, names: [Text]) -> Text { names[rng.below(names.siz
 pub fn random_season(seed: u64) -> Season {
   var rng = random.new(seed)
   Season(positions(), teams(rng.below(20)), List.filled_by(6, _ => random_bids(edit rng)))
+}
+
+// Most of `random_season`'s later bids are hopeless. Here each one suits one of the two leagues as
+// its week opens, or depends on another of that night's bids, so that differences pile up.
+pub fn tangled_season(seed: u64) -> Season {
+  var rng = random.new(seed)
+  players = positions()
+  opening = teams(rng.below(40))
+  var legacy = copy opening, shadow = copy opening, weeks = List<List<Bid>>()
+  for _ in 0..4 {
+    var bids = List<Bid>()
+    for _ in 0..rng.below(24) {
+      seen = if rng.chance(0.5) { legacy } else { shadow }
+      own = seen[rng.below(seen.size)]
+      unowned = players.keys().filter(player => owner_in(seen, player) is none)
+      wanted = bids.filter(other => other.manager == own.manager).map(other => other.player)
+      drop: Text? = if rng.chance(0.1) { none } else { pick(edit rng, own.roster + wanted) }
+      bids.push(bid(own.manager, rng.below(3), pick(edit rng, unowned), drop))
+    }
+
+    legacy = model_night(:legacy, legacy, bids, players).closing
+    shadow = model_night(:shadow, shadow, bids, players).closing
+    weeks.push(bids)
+  }
+
+  Season(players, opening, weeks)
 }

@@ -1,6 +1,7 @@
 // A slow model of both processings, which shares no code with either. It has its own roster rules,
 // looks at one bid at a time, and keeps the teams as they stood at each look.
 import ./commissioner { Position, Refusal, RosterFault }
+import ./differences { BidId }
 import ./league { Bid, Team }
 import ./replay { Side }
 import ./season { Season }
@@ -42,6 +43,37 @@ pub fn model_fault(roster: [Position]) -> RosterFault? {
   }
 
   none
+}
+
+pub data Model { season: Season, legacy: List<ModelNight>, shadow: List<ModelNight> }
+
+pub fn Model.of(take season: Season) -> Model {
+  Model { legacy: model_season(season, :legacy), shadow: model_season(season, :shadow), season }
+}
+
+pub fn Model.night(self, side: Side, week: Size) -> read ModelNight {
+  if side is :legacy { @legacy[week] } else { @shadow[week] }
+}
+
+pub fn Model.bid(self, id: BidId) -> read Bid { @season.weeks[id.week][id.index] }
+
+pub fn Model.first_turn(self, side: Side, id: BidId) -> read Turn {
+  @night(side, id.week).first_turn(id.index)
+}
+
+// The processings under which this bid won.
+pub fn Model.winners(self, id: BidId) -> List<Side> {
+  Side.all.filter(side => @night(side, id.week).awards().has(id.index))
+}
+
+// Every bid, in the order that the old module takes them.
+pub fn Model.ids(self) -> List<BidId> {
+  var ids = List<BidId>()
+  for week, night in @legacy {
+    for turn in night.turns { ids.push(BidId { week, index: turn.index }) }
+  }
+
+  ids
 }
 
 pub fn model_season(season: Season, side: Side) -> List<ModelNight> {

@@ -36,15 +36,6 @@ pub fn Week.tie_order(self, side: Side, winner: Size) -> List<Text> {
   }
 }
 
-// Whether another manager's bid equaled the winner's, and was behind it in the priority order.
-pub fn Week.would_win_tie(self, side: Side, winner: Size, rival: Size) -> Bool {
-  (winning, other) = (@legacy.bids[winner], @legacy.bids[rival])
-  if winning.amount != other.amount or winning.manager == other.manager { return false }
-
-  order = @tie_order(side, winner)
-  order.first_where(name => name == winning.manager or name == other.manager) == winning.manager
-}
-
 // In this week, counted from 0, the old module broke a rule that both processings have to keep.
 pub data RuleBroken { week: Size }
 
