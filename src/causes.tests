@@ -2,18 +2,17 @@
 // held at each turn.
 import ./commissioner { Refusal }
 import ./differences { BidId, Difference, Tie, find }
-import ./helpers { random_season, tangled_season }
+import ./helpers { drawn_seasons }
 import ./league { Bid, Team }
 import ./model { Model, owner_in, place_in, team_in }
 import ./replay { Side, replay }
 import ./season { Season }
 
 test "each difference is put down to what really brought it about" (seed: u64) {
-  check_causes(random_season(seed))
-  check_causes(tangled_season(seed))
+  for season in drawn_seasons(seed) { check_causes(season) }
 }
 
-pub fn check_causes(season: Season) {
+fn check_causes(season: Season) {
   model = Model.of(season)
   found = find(season, replay(season))
   expect found.map(difference => difference.id)

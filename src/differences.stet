@@ -135,20 +135,34 @@ fn Tracer.last_win(self, side: Side, managers: [Text], before_week: Size) -> Bid
 
 // Returns the latest difference that helped to get this bid refused on one side only.
 fn Tracer.cause_of_refusal(self, id: BidId, side: Side) -> Size {
-  bid = @bid(id)
-  refusal = @weeks[id.week].night(side).refusals[id.index]
-  earlier = @found[..@count_before(id)]
-  culprit = earlier.find_last_where(difference => {
-    push = @push_toward(refusal, bid, @bid(difference.id))
-    (if difference.won_under == side { push > 0 } else { push < 0 })
-      and @was_awarded_before(difference, id)
+  culprit = @found[..@count_before(id)].find_last_where(difference => {
+    @helps_refuse(difference.id, difference.won_under, id, side)
+      and @was_awarded_before(difference.id, difference.won_under, id)
   })
 
-  // With no culprit, a bid that won under both was held up until a second look. That takes a
-  // difference in the manager's own team.
-  culprit
-    else earlier.find_last_where(difference => @bid(difference.id).manager == bid.manager)
-    else panic("the two processings refuse a bid alike until its team or its player differs")
+  // A bid that won under both can be to blame too, if it was still waiting for its second look.
+  // Then the cause is whatever held it up.
+  week = @weeks[id.week]
+  delayed = week.legacy.awards().map(index => BidId { week: id.week, index }).last_where(award => {
+    @bid(award).manager == @bid(id).manager
+      and week.shadow.won_on_second_look(award.index)
+      and @turn(award) < @turn(id)
+      and @helps_refuse(award, :legacy, id, side)
+      and not @was_awarded_before(award, :shadow, id)
+  })
+
+  if delayed is some(award) and not (culprit is some(later) and later >= @count_before(award)) {
+    return @cause_of_refusal(award, :shadow)
+  }
+
+  culprit else panic("the two processings refuse a bid alike until its team or its player differs")
+}
+
+// Whether an award that's made under just one processing helps to get a bid refused under `side`.
+fn Tracer.helps_refuse(self, award: BidId, made_under: Side, id: BidId, side: Side) -> Bool {
+  refusal = @weeks[id.week].night(side).refusals[id.index]
+  push = @push_toward(refusal, @bid(id), @bid(award))
+  if made_under == side { push > 0 } else { push < 0 }
 }
 
 // How much awarding `awarded` does to bring about this refusal of `bid`. It's negative if the award
@@ -173,13 +187,13 @@ fn net_gain(bid: Bid, counts: fn(Str) -> Bool) -> Int {
   if bid.drop is some(dropped) and counts(dropped) { added - 1 } else { added }
 }
 
-// Whether a difference that's earlier in the old order had taken effect when this bid's turn came.
+// Whether an award that's earlier in the old order had taken effect when this bid's turn came.
 // Another manager's has none until next week, and a second look can put off the manager's own.
-fn Tracer.was_awarded_before(self, difference: Difference, id: BidId) -> Bool {
-  if difference.id.week < id.week { return true }
+fn Tracer.was_awarded_before(self, award: BidId, side: Side, id: BidId) -> Bool {
+  if award.week < id.week { return true }
 
-  night = @weeks[id.week].night(difference.won_under)
+  night = @weeks[id.week].night(side)
   own_awards = night.awards().filter(index => night.bids[index].manager == @bid(id).manager)
-  position = own_awards.find(difference.id.index) else return false
+  position = own_awards.find(award.index) else return false
   own_awards[..position].all(index => @turn(BidId { week: id.week, index }) < @turn(id))
 }

@@ -104,6 +104,13 @@ test "a win that was only delayed passes on its cause to a bid that depended on 
   expect found[2].id == id(1, 2) and found[2].cause == :follows(1)
 }
 
+test "a delayed win's cause is what held it up, and not the manager's latest difference" {
+  bids = delayed_win() + [bid("Ben", 4, "WR Dunn", "RB Bell"), bid("Cy", 2, "WR Dunn")]
+  found = trace([tied_week(), [bid("Ben", 1, "K Eng")], bids])
+  expect found[2].id == id(1, 0)
+  expect found[3].id == id(2, 2) and found[3].cause == :follows(1)
+}
+
 test "a win that was only delayed passes on its cause to a later tie" {
   found = trace([
     tied_week(),

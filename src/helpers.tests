@@ -42,14 +42,18 @@ pub fn random_bids(edit rng: random.Rng) -> List<Bid> {
 
 fn pick(edit rng: random.Rng, names: [Text]) -> Text { names[rng.below(names.size)] }
 
-pub fn random_season(seed: u64) -> Season {
+pub fn drawn_seasons(seed: u64) -> List<Season> {
+  [random_season(seed), tangled_season(seed), delayed_season(seed)]
+}
+
+fn random_season(seed: u64) -> Season {
   var rng = random.new(seed)
   Season(positions(), teams(rng.below(20)), List.filled_by(6, _ => random_bids(edit rng)))
 }
 
 // Most of `random_season`'s later bids are hopeless. Here each one suits one of the two leagues as
 // its week opens, or depends on another of that night's bids, so that differences pile up.
-pub fn tangled_season(seed: u64) -> Season {
+fn tangled_season(seed: u64) -> Season {
   var rng = random.new(seed)
   players = positions()
   opening = teams(rng.below(40))
@@ -71,4 +75,40 @@ pub fn tangled_season(seed: u64) -> Season {
   }
 
   Season(players, opening, weeks)
+}
+
+// It's rare for a bid to win under both processings, but only on a second look under the new one.
+// So this opens with a tie that gives Ames to Ben in the new league, where he holds up Ben's bid
+// for Bell. The later weeks vary the bids that could depend on that.
+fn delayed_season(seed: u64) -> Season {
+  var rng = random.new(seed)
+  var weeks: List<List<Bid>> = [
+    [bid("Ada", 9, "WR Cole", "WR 1 of Ada"), bid("Ada", 5, "RB Ames"), bid("Ben", 5, "RB Ames")],
+  ]
+
+  usual = [
+    bid("Ben", 4, "K Eng"),
+    bid("Ben", 4, "RB Bell", "WR 1 of Ben"),
+    bid("Ben", 3, "WR Dunn", "RB Bell"),
+    bid("Ben", 3, "WR 1 of Ada", "WR 2 of Ben"),
+    bid("Cy", 2, "WR Dunn", "WR 2 of Cy"),
+    bid("Ada", 2, "WR 1 of Ada", "WR 2 of Ada"),
+    bid("Ben", 1, "QB Fox", "RB Ames"),
+    bid("Ben", 1, "QB Fox", "RB 1 of Ben"),
+    bid("Ben", 1, "WR Dunn", "WR 2 of Ben"),
+    bid("Cy", 1, "K Eng", "K 1 of Cy"),
+  ]
+
+  for _ in 0..3 {
+    var bids = List<Bid>()
+    for offer in usual {
+      if rng.chance(0.6) {
+        bids.push(Bid { ..offer, amount: offer.amount + rng.below(2) })
+      }
+    }
+
+    weeks.push(bids)
+  }
+
+  Season(positions(), teams(), weeks)
 }

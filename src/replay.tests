@@ -1,6 +1,6 @@
 import random
 import ./commissioner { Commissioner }
-import ./helpers { bid, positions, random_bids, random_season, team, teams }
+import ./helpers { bid, drawn_seasons, positions, random_bids, team, teams }
 import ./model { model_season }
 
 test "each processing carries its own league into the next week" {
@@ -28,7 +28,10 @@ test "both processings keep every roster legal" (seed: u64) {
 }
 
 test "both processings match the model in every award, reason and team" (seed: u64) {
-  season = random_season(seed)
+  for season in drawn_seasons(seed) { check_against_model(season) }
+}
+
+fn check_against_model(season: Season) {
   weeks = replay(season)
   for side in Side.all {
     for week, expected in model_season(season, side) {
