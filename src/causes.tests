@@ -15,8 +15,7 @@ test "each difference is put down to what really brought it about" (seed: u64) {
 fn check_causes(season: Season) {
   model = Model.of(season)
   found = find(season, replay(season))
-  expect found.map(difference => difference.id)
-    == model.ids().filter(id => model.winners(id).size == 1)
+  expect found.map(difference => difference.id) == model.changed()
 
   for difference in found {
     Difference { id, won_under, cause, origin } = difference
@@ -117,8 +116,7 @@ fn cause_of_swap(model: Model, legacy_first: BidId, shadow_first: BidId) -> Expe
     last_win(model, :legacy, other.manager, week),
     last_win(model, :shadow, one.manager, week),
   ]
-  changed = model.ids().filter(id => model.winners(id).size == 1)
-  if changed.last_where(id => sent_back.has(id)) is some(award) { return :order(award) }
+  if model.changed().last_where(id => sent_back.has(id)) is some(award) { return :order(award) }
 
   [some(late_in_old), some(late_in_new)] = sent_back else panic("nothing explains the order")
   if model.first_turn(:shadow, late_in_new).refusal is not none {

@@ -20,6 +20,10 @@ pub fn ModelNight.time_of(self, index: Size) -> Size {
   @turns.find_where(turn => turn.index == index) else panic("every bid gets a turn")
 }
 
+pub fn ModelNight.time_of_win(self, index: Size) -> Size {
+  @turns.find_where(turn => turn.index == index and turn.refusal is none) else panic("it lost")
+}
+
 pub fn ModelNight.first_turn(self, index: Size) -> read Turn { @turns[@time_of(index)] }
 
 pub fn place_in(teams: [Team], manager: Str) -> Size {
@@ -75,6 +79,9 @@ pub fn Model.ids(self) -> List<BidId> {
 
   ids
 }
+
+// The bids that won under just one processing, in that order too.
+pub fn Model.changed(self) -> List<BidId> { @ids().filter(id => @winners(id).size == 1) }
 
 pub fn model_season(season: Season, side: Side) -> List<ModelNight> {
   var nights = List<ModelNight>()
