@@ -2,6 +2,7 @@
 // of winners to its caller, so it serves for both processings.
 import ./commissioner { Refusal }
 import ./league { Bid, League, rotate }
+import ./stage { Stage }
 
 pub type Night {
   pub readonly bids: List<Bid>,
@@ -28,31 +29,40 @@ pub type Night {
   // Managers still have each player that they started with or won, unless a winning bid of their
   // own dropped him.
   claim every player, owner in @opening.owners {
-    @league.owners.get(player) == owner or is_dropped(@bids, @winners.values(), owner, player)
+    @league.owners.get(player) == owner
+      or stage_of(@opening, @bids, @winners).has_dropped(owner, player)
   }
   claim every player, index in @winners {
     @league.owners.get(player) == @bids[index].manager
-      or is_dropped(@bids, @winners.values(), @bids[index].manager, player)
+      or stage_of(@opening, @bids, @winners).has_dropped(@bids[index].manager, player)
   }
 
   // Managers have paid for their winning bids, and for nothing else.
   claim every manager, budget in @opening.budgets {
     @league.budgets.get(manager) is some(left)
-      and left == budget - spent(@bids, @winners.values(), manager)
+      and left == budget - stage_of(@opening, @bids, @winners).spent(manager)
   }
 
-spec fn is_dropped(bids: [Bid], awards: [Size], manager: Text, player: Text) -> Bool {
-  any index in awards {
-    bids.get(index) is some(bid) and bid.manager == manager and bid.drop == player
+  // The rosters and the priority order are just what the awards have made of the opening ones.
+  claim every player: Text {
+    @league.owners.get(player) == stage_of(@opening, @bids, @winners).owner(player)
   }
+  claim @league.priority == stage_of(@opening, @bids, @winners).priority()
+  claim every manager, _ in @league.budgets { @opening.budgets.has(manager) }
+
+spec fn stage_of(opening: League, bids: [Bid], winners: Map<Text, Size>) -> Stage {
+  Stage { opening, bids, awards: winners.values() }
 }
 
-spec fn spent(bids: [Bid], awards: [Size], manager: Text) -> Int {
-  awards.sum(index => if bids.get(index) is some(bid) and bid.manager == manager {
-    bid.amount
-  } else {
-    0
-  })
+pub spec fn Night.stage(self) -> Stage { stage_of(@opening, @bids, @winners) }
+
+// The night as it stood after this many awards.
+pub spec fn Night.stage_before(self, step: Int) -> Stage {
+  Stage {
+    opening: @opening,
+    bids: @bids,
+    awards: @winners.values()[..step.clamp(0, @winners.size)],
+  }
 }
 
 pub fn Night.new(take opening: League, take bids: List<Bid>) -> Night {
@@ -76,8 +86,14 @@ pub fn Night.won_on_second_look(self, index: Size) -> Bool {
 pub fn Night.priority_before(self, winner: Size) -> List<Text> {
   require @has_won(winner)
 
+  claim every step, index in @winners.values() {
+    if index == winner { result == @stage_before(step).priority() }
+  }
+
   var order = copy @opening.priority
-  for index in @awards() {
+  for step, index in @awards() {
+    invariant order == @stage_before(step).priority()
+
     if index == winner { break }
     rotate(edit order, @bids[index].manager)
   }
@@ -85,21 +101,10 @@ pub fn Night.priority_before(self, winner: Size) -> List<Text> {
   order
 }
 
-// The player is free, and the manager has both the player to drop and the money.
-pub spec fn Night.can_award(self, index: Int) -> Bool {
-  @bids.get(index) is some(bid)
-    and not @opening.owners.has(bid.player)
-    and not @winners.has(bid.player)
-    and (bid.drop is none
-      or (bid.drop is some(dropped) and @league.owners.get(dropped) == bid.manager))
-    and @league.budgets.get(bid.manager) is some(budget)
-    and bid.amount <= budget
-}
-
 // What stops a bid from being awarded now, apart from the commissioner's roster checks. A player
 // who was dropped tonight counts as owned, since the other managers had no chance to bid for him.
 pub fn Night.obstacle(self, index: Size) -> Refusal? {
-  claim (result is none) == @can_award(index)
+  claim (result is none) == @stage().can_award(index)
 
   bid = @bids[index]
   if @opening.owners.get(bid.player) is some(owner) { return :owned(owner) }
@@ -110,7 +115,7 @@ pub fn Night.obstacle(self, index: Size) -> Refusal? {
 }
 
 pub fn Night.award(edit self, index: Size) {
-  proved require @can_award(index)
+  proved require @stage().can_award(index)
 
   claim @has_won(index) and @winners.values() == (old @winners).values() + [index]
   claim @league.priority

@@ -46,7 +46,7 @@ fn award_next(edit night: Night, faults: [RosterFault?]) -> Size? {
 }
 
 spec fn can_be_met(night: Night, faults: [RosterFault?], index: Int) -> Bool {
-  night.can_award(index) and index < faults.size and faults[index] is none
+  night.stage().can_award(index) and index < faults.size and faults[index] is none
 }
 
 spec fn is_best(night: Night, faults: [RosterFault?], winner: Int) -> Bool {
