@@ -13,12 +13,12 @@ pub fn process(take opening: League, bids: [Bid], positions: Map<Text, Position>
   claim last award_next returned none
 
   var night = Night(opening, bids)
-  var faults = bids.map(bid => roster_fault(night.league, bid, positions))
+  var faults = List.filled_by(bids.size, index => roster_fault(night, index, positions))
   while award_next(edit night, faults) is some(winner) {
     // The award changed only one roster, so the other managers' answers still hold.
     for index, bid in bids {
       if bid.manager == bids[winner].manager {
-        faults[index] = roster_fault(night.league, bid, positions)
+        faults[index] = roster_fault(night, index, positions)
       }
     }
   }

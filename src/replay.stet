@@ -71,7 +71,7 @@ fn audit(
   var night = Night(opening, bids)
   for index in results.awards {
     if index >= bids.size or night.obstacle(index) is not none { return none }
-    if roster_fault(night.league, bids[index], positions) is not none { return none }
+    if roster_fault(night, index, positions) is not none { return none }
     night.award(index)
   }
 

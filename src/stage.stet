@@ -4,6 +4,8 @@ import ./league { Bid, League }
 // A point in a night, known only by how the night opened and by the awards so far, in order.
 pub spec data Stage { opening: League, bids: [Bid], awards: [Size] }
 
+pub spec fn Stage.after(self, award: Size) -> Stage { Stage { ..self, awards: @awards + [award] } }
+
 pub spec fn Stage.owner(self, player: Text) -> Text? {
   owner_after(@opening.owners.get(player), @bids, @awards, player)
 }
