@@ -34,6 +34,7 @@ pub spec fn RosterRule.passes(
   manager: Text,
   positions: Map<Text, Position>,
 ) -> Bool {
+  opaque
   @legal.has(lineup_at(stage, manager, positions))
 }
 
@@ -61,7 +62,7 @@ spec fn owned_at(
 pub spec fn RosterRule.allows(
   self,
   stage: Stage,
-  index: Size,
+  index: Int,
   positions: Map<Text, Position>,
 ) -> Bool {
   stage.bids.get(index) is some(bid) and @passes(stage.after(index), bid.manager, positions)
@@ -123,5 +124,23 @@ proof fn lineups_agree(
     pigeonhole(owned, player => player, listed)
     prove asked.count(other => other == position)
       == roster.count(player => positions.get(player) == position)
+  }
+}
+
+pub proof fn same_players_pass_alike(
+  rule: RosterRule,
+  one: Stage,
+  other: Stage,
+  manager: Text,
+  positions: Map<Text, Position>,
+) {
+  require every player: Text {
+    (one.owner(player) == manager) == (other.owner(player) == manager)
+  }
+
+  claim rule.passes(one, manager, positions) == rule.passes(other, manager, positions)
+
+  prove every position: Position {
+    owned_at(position, one, manager, positions) == owned_at(position, other, manager, positions)
   }
 }

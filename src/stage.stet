@@ -2,15 +2,15 @@
 import ./league { Bid, League }
 
 // A point in a night, known only by how the night opened and by the awards so far, in order.
-pub spec data Stage { opening: League, bids: [Bid], awards: [Size] }
+pub spec data Stage { opening: League, bids: [Bid], awards: [Int] }
 
-pub spec fn Stage.after(self, award: Size) -> Stage { Stage { ..self, awards: @awards + [award] } }
+pub spec fn Stage.after(self, award: Int) -> Stage { Stage { ..self, awards: @awards + [award] } }
 
 pub spec fn Stage.owner(self, player: Text) -> Text? {
   owner_after(@opening.owners.get(player), @bids, @awards, player)
 }
 
-spec fn owner_after(first: Text?, bids: [Bid], awards: [Size], player: Text) -> Text? {
+spec fn owner_after(first: Text?, bids: [Bid], awards: [Int], player: Text) -> Text? {
   index = awards.last() else return first
   if bids.get(index) is some(bid) {
     if bid.player == player { return bid.manager }
@@ -23,7 +23,7 @@ spec fn owner_after(first: Text?, bids: [Bid], awards: [Size], player: Text) -> 
 pub spec fn Stage.priority(self) -> [Text] { priority_after(@opening.priority, @bids, @awards) }
 
 // Each winner goes to the back.
-spec fn priority_after(first: [Text], bids: [Bid], awards: [Size]) -> [Text] {
+spec fn priority_after(first: [Text], bids: [Bid], awards: [Int]) -> [Text] {
   index = awards.last() else return first
   before = priority_after(first, bids, awards[..awards.size - 1])
   bid = bids.get(index) else return before
@@ -46,6 +46,10 @@ pub spec fn Stage.has_dropped(self, manager: Text, player: Text) -> Bool {
 
 // Nobody has had the player tonight, and the manager has both the player to drop and the money.
 pub spec fn Stage.can_award(self, index: Int) -> Bool {
+  opaque
+
+  claim if result { 0 <= index < @bids.size }
+
   bid = @bids.get(index) else return false
   not @opening.owners.has(bid.player)
     and (every earlier in @awards { @bids.get(earlier)?.player != bid.player })
