@@ -21,8 +21,22 @@ pub type League {
 }
   claim every _, budget in @budgets { budget >= 0 }
 
+// The league has these teams, in this priority order, and nothing else.
+pub spec fn League.consists_of(self, teams: [Team]) -> Bool {
+  @priority == teams.map(team => team.manager)
+    and (every team in teams { @budgets.get(team.manager) == team.budget })
+    and (every team in teams {
+      every player in team.roster { @owners.get(player) == team.manager }
+    })
+    and every player, owner in @owners {
+      any team in teams { team.manager == owner and team.roster.has(player) }
+    }
+}
+
 // The teams are in priority order.
 pub fn League.of(teams: [Team]) -> League {
+  claim if succeeds { result.consists_of(teams) }
+
   var owners = Map<Text, Text>(), budgets = Map<Text, Int>()
   for team in teams {
     if budgets.has(team.manager) { fail Conflict.manager_twice(team.manager) }

@@ -39,11 +39,42 @@ pub fn Week.tie_order(self, side: Side, winner: Size) -> List<Text> {
 // In this week, counted from 0, the old module broke a rule that both processings have to keep.
 pub data RuleBroken { week: Size }
 
+// Under one processing, each week has that week's bids. The first opens with the season's teams,
+// and each other with the league that the week before it left.
+pub spec fn is_carried_over(season: Season, weeks: [Week], side: Side) -> Bool {
+  weeks.size <= season.weeks.size and every number, week in weeks {
+    week.night(side).bids == season.weeks[number]
+      and if number == 0 {
+        week.night(side).opening.consists_of(season.teams)
+      } else {
+        identical(week.night(side).opening, weeks[number - 1].night(side).league)
+      }
+  }
+}
+
+pub spec fn is_replay(season: Season, weeks: [Week]) -> Bool {
+  weeks.size == season.weeks.size
+    and is_carried_over(season, weeks, :legacy)
+    and is_carried_over(season, weeks, :shadow)
+}
+
 pub fn replay(season: Season) -> List<Week> {
+  claim if succeeds { is_replay(season, result) }
+
   var old_league = OldLeague.open(season.players, season.teams)
   var legacy_league = season.opening(), shadow_league = season.opening()
   var weeks = List<Week>()
   for week, bids in season.weeks {
+    invariant weeks.size == week
+      and is_carried_over(season, weeks, :legacy)
+      and is_carried_over(season, weeks, :shadow)
+    invariant if weeks.last() is some(previous) {
+      identical(legacy_league, previous.legacy.league)
+        and identical(shadow_league, previous.shadow.league)
+    } else {
+      legacy_league.consists_of(season.teams) and shadow_league.consists_of(season.teams)
+    }
+
     results = old_league.process(bids)
     legacy = audit(legacy_league, bids, season.players, results, old_league.teams())
       else fail RuleBroken { week }
@@ -66,6 +97,12 @@ fn audit(
   results: Results,
   teams: [Team],
 ) -> Night? {
+  claim if result is some(night) {
+    identical(night.opening, old opening)
+      and night.bids == bids
+      and night.winners.values() == results.awards
+  }
+
   if results.refusals.size != bids.size { return none }
 
   var night = Night(opening, bids)
@@ -82,4 +119,43 @@ fn audit(
 
   reported = League.of(teams) catch _ { return none }
   if reported == night.league { night } else { none }
+}
+
+// Over a whole season, managers pay for their winning bids and nothing else.
+pub proof fn money_goes_only_on_winning_bids(
+  season: Season,
+  weeks: [Week],
+  side: Side,
+  team: Team,
+) {
+  require is_carried_over(season, weeks, side), season.teams.has(team)
+
+  claim if weeks.last() is some(latest) {
+    latest.night(side).league.budgets.get(team.manager) is some(left)
+      and left == team.budget - weeks.sum(week => week.night(side).stage().spent(team.manager))
+  }
+
+  if weeks.size > 1 {
+    money_goes_only_on_winning_bids(season, weeks[..weeks.size - 1], side, team)
+  }
+}
+
+// Managers keep the players that they started the season with, unless a winning bid drops them.
+pub proof fn players_go_only_by_winning_bids(
+  season: Season,
+  weeks: [Week],
+  side: Side,
+  team: Team,
+  player: Text,
+) {
+  require is_carried_over(season, weeks, side), season.teams.has(team), team.roster.has(player)
+
+  claim if weeks.last() is some(latest) {
+    latest.night(side).league.owners.get(player) == team.manager
+      or any week in weeks { week.night(side).stage().has_dropped(team.manager, player) }
+  }
+
+  if weeks.size > 1 {
+    players_go_only_by_winning_bids(season, weeks[..weeks.size - 1], side, team, player)
+  }
 }

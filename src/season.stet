@@ -33,6 +33,8 @@ pub fn Season.read(source: [u8]) -> Season {
 pub fn Season.to_json(self) -> Text { json.pretty(json.encode(self)) }
 
 pub fn Season.opening(self) -> League {
+  claim result.consists_of(@teams)
+
   League.of(@teams) catch _ { panic("a season's teams are checked as it's made") }
 }
 
