@@ -3,7 +3,7 @@ import ./commissioner { OldLeague, Position, Results }
 import ./league { Bid, League, Team }
 import ./night { Night }
 import ./processing
-import ./roster_check { roster_fault }
+import ./roster_check { RosterRule, roster_fault }
 import ./season { Season }
 
 // `legacy` is the old Python module, and `shadow` is the new processing.
@@ -58,8 +58,23 @@ pub spec fn is_replay(season: Season, weeks: [Week]) -> Bool {
     and is_carried_over(season, weeks, :shadow)
 }
 
+// Neither processing leaves a roster that the rule refuses, and the new one picks its winners
+// fairly.
+pub spec fn Week.keeps_rules(self, rule: RosterRule, positions: Map<Text, Position>) -> Bool {
+  rule.passes_awards(@legacy, positions)
+    and rule.passes_awards(@shadow, positions)
+    and processing.is_fair(@shadow, rule, positions)
+}
+
 pub fn replay(season: Season) -> List<Week> {
   claim if succeeds { is_replay(season, result) }
+  claim if succeeds {
+    every rule: RosterRule {
+      if rule.is_pythons() {
+        every week in result { week.keeps_rules(rule, season.players) }
+      }
+    }
+  }
 
   var old_league = OldLeague.open(season.players, season.teams)
   var legacy_league = season.opening(), shadow_league = season.opening()
@@ -68,6 +83,12 @@ pub fn replay(season: Season) -> List<Week> {
     invariant weeks.size == week
       and is_carried_over(season, weeks, :legacy)
       and is_carried_over(season, weeks, :shadow)
+    invariant every rule: RosterRule {
+      if rule.is_pythons() {
+        every done in weeks { done.keeps_rules(rule, season.players) }
+      }
+    }
+
     invariant if weeks.last() is some(previous) {
       identical(legacy_league, previous.legacy.league)
         and identical(shadow_league, previous.shadow.league)
@@ -103,13 +124,29 @@ fn audit(
       and night.winners.values() == results.awards
   }
 
+  claim if result is some(night) {
+    every rule: RosterRule {
+      if rule.is_pythons() { rule.passes_awards(night, positions) }
+    }
+  }
+
   if results.refusals.size != bids.size { return none }
 
   var night = Night(opening, bids)
   for index in results.awards {
+    invariant every rule: RosterRule {
+      if rule.is_pythons() { rule.passes_awards(night, positions) }
+    }
+
     if index >= bids.size or night.obstacle(index) is not none { return none }
     if roster_fault(night, index, positions) is not none { return none }
+    spec before = night
     night.award(index)
+    prove every step in 0..=before.winners.size {
+      identical(night.stage_before(step), before.stage_before(step))
+    }
+
+    prove identical(before.stage_before(before.winners.size), before.stage())
   }
 
   for index, refusal in results.refusals {

@@ -68,6 +68,13 @@ pub spec fn RosterRule.allows(
   stage.bids.get(index) is some(bid) and @passes(stage.after(index), bid.manager, positions)
 }
 
+// Each award left its winner with a roster that the rule passes.
+pub spec fn RosterRule.passes_awards(self, night: Night, positions: Map<Text, Position>) -> Bool {
+  every step, winner in night.winners.values() {
+    @allows(night.stage_before(step), winner, positions)
+  }
+}
+
 // What the checks find wrong with the roster that this bid would leave.
 pub fn roster_fault(night: Night, index: Size, positions: Map<Text, Position>) -> RosterFault? {
   claim every rule: RosterRule {
