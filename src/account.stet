@@ -6,13 +6,16 @@ import ./layout { heading, paragraph }
 import ./replay { Side }
 
 pub fn account(comparison: Comparison, manager: Str) -> Text {
-  var entries = List<Text>()
-  for position, difference in comparison.differences {
-    if comparison.bid(difference.id).manager == manager {
-      entries.push(entry(comparison, position, difference))
-    }
+  // It ends with an entry for each of the manager's differences, or says that there are none.
+  claim if comparison.differences_of(manager).is_empty() {
+    result.ends_with("Every claim of yours ended the same way.\n")
+  } else {
+    result.ends_with(
+      comparison.differences_of(manager).map(position => entry(comparison, position)).join("\n")
+    )
   }
 
+  entries = comparison.differences_of(manager).map(position => entry(comparison, position))
   title = heading("Account for {manager}")
   if entries.is_empty() { return title + "Every claim of yours ended the same way.\n" }
 
@@ -36,7 +39,8 @@ fn final_team(comparison: Comparison, manager: Str, side: Side) -> Text {
   paragraph("  {side.label}: ", "You have ${here.budget(manager)} left{players}.")
 }
 
-fn entry(comparison: Comparison, position: Size, difference: Difference) -> Text {
+fn entry(comparison: Comparison, position: Size) -> Text {
+  difference = comparison.differences[position]
   id = difference.id
   bid = comparison.bid(id)
   rank = comparison.season.weeks[id.week][..=id.index].count(other => other.manager == bid.manager)

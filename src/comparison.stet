@@ -1,18 +1,65 @@
 // A replayed season with its differences, and the wording that the reports share.
-import ./differences { BidId, Difference, Origin }
+import ./differences { BidId, Difference, Origin, are_differences }
 import ./league { Bid, League }
-import ./replay { Side, Week }
+import ./replay { Side, Week, is_replay }
+import ./roster_check { RosterRule }
 import ./season { Season }
 
-pub data Comparison { season: Season, weeks: List<Week>, differences: List<Difference> }
+pub type Comparison {
+  pub readonly season: Season,
+  pub readonly weeks: List<Week>,
+  pub readonly differences: List<Difference>,
+}
+  claim is_replay(@season, @weeks)
+  claim are_differences(@differences, @weeks)
 
 pub fn Comparison.of(take season: Season) -> Comparison {
+  claim if succeeds { identical(result.season, old season) }
+  claim if succeeds {
+    every rule: RosterRule {
+      if rule.is_pythons() {
+        every week in result.weeks { week.keeps_rules(rule, result.season.players) }
+      }
+    }
+  }
+
   weeks = replay.replay(season)
   found = differences.find(season, weeks)
   Comparison { season, weeks, differences: found }
 }
 
 pub fn Comparison.bid(self, id: BidId) -> read Bid { @season.weeks[id.week][id.index] }
+
+// The positions of one manager's differences.
+pub fn Comparison.differences_of(self, manager: Str) -> List<Size> {
+  // It has every bid of the manager's that ended differently, and no others, and none of them
+  // twice.
+  claim every position in result { position < @differences.size }
+  claim result.all_distinct(position => @differences[position].id)
+  claim every week, bids in @season.weeks {
+    every index, bid in bids {
+      (bid.manager == manager and @weeks[week].ends_differently(index)) == any position in result {
+        @differences[position].id.week == week and @differences[position].id.index == index
+      }
+    }
+  }
+
+  var positions = List<Size>()
+  for position, difference in @differences {
+    invariant positions.all_distinct(listed => listed)
+    invariant every listed in positions {
+      listed < position and @bid(@differences[listed].id).manager == manager
+    }
+
+    invariant every done in 0..position {
+      if @bid(@differences[done].id).manager == manager { positions.has(done) }
+    }
+
+    if @bid(difference.id).manager == manager { positions.push(position) }
+  }
+
+  positions
+}
 
 pub fn Comparison.final_league(self, side: Side) -> League {
   if @weeks.last() is some(week) { week.night(side).league } else { @season.opening() }

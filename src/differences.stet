@@ -22,13 +22,41 @@ pub type Cause =
 
 pub data Difference { id: BidId, won_under: Side, cause: Cause, origin: Origin }
 
+// There's one difference for each bid that ended differently and for no other, and it names the
+// side that the bid won under.
+pub spec fn are_differences(found: [Difference], weeks: [Week]) -> Bool {
+  found.all_distinct(difference => difference.id)
+    and (every difference in found { is_difference(difference, weeks) })
+    and every number, week in weeks { lists_week(found, number, week) }
+}
+
+spec fn is_difference(difference: Difference, weeks: [Week]) -> Bool {
+  weeks.get(difference.id.week) is some(week)
+    and difference.id.index < week.legacy.bids.size
+    and week.ends_differently(difference.id.index)
+    and week.wins(difference.won_under, difference.id.index)
+}
+
+spec fn lists_week(found: [Difference], number: Int, week: Week) -> Bool {
+  every index in 0..week.legacy.bids.size {
+    if week.ends_differently(index) {
+      any difference in found {
+        difference.id.week == number and difference.id.index == index
+      }
+    }
+  }
+}
+
 // Returns the differences week by week, in the old module's order. A cause is always earlier in
 // that order than its effect, so the trail can't go round in a circle.
 pub fn find(season: Season, weeks: [Week]) -> List<Difference> {
+  claim are_differences(result, weeks)
+
   var tracer = Tracer { positions: season.players, weeks, found: [] }
-  for week, nights in weeks {
-    ids = changed_bids(nights).map(index => BidId { week, index })
-    for id in ids.sorted_by(each_id => tracer.turn(each_id)) { tracer.add(id) }
+  for week in 0..weeks.size {
+    invariant identical(tracer.weeks, weeks) and are_differences(tracer.found, weeks[..week])
+
+    tracer.add_week(week)
   }
 
   tracer.found
@@ -36,8 +64,11 @@ pub fn find(season: Season, weeks: [Week]) -> List<Difference> {
 
 fn changed_bids(week: Week) -> List<Size> {
   claim every index in 0..week.legacy.bids.size {
-    result.has(index) == (week.legacy.has_won(index) != week.shadow.has_won(index))
+    result.has(index) == week.ends_differently(index)
   }
+
+  claim result.all_distinct(index => index)
+    and every index in result { index < week.legacy.bids.size }
 
   var changed = List<Size>()
   for index in 0..week.legacy.bids.size {
@@ -66,7 +97,45 @@ fn Tracer.position_of(self, id: BidId) -> Size? {
   if @found.get(position)?.id == id { position } else { none }
 }
 
+fn Tracer.add_week(edit self, week: Size) {
+  proved require week < @weeks.size and are_differences(@found, @weeks[..week])
+
+  claim identical(@weeks, old @weeks) and are_differences(@found, @weeks[..=week])
+
+  indexes = changed_bids(@weeks[week]).sorted_by(index => @turn(BidId { week, index }))
+  prove indexes.all_distinct(index => index)
+  prove every index in indexes {
+    index < @weeks[week].legacy.bids.size and @weeks[week].ends_differently(index)
+  }
+
+  spec start = @found.size
+  for done, index in indexes {
+    invariant identical(@weeks, old @weeks) and @found.size == start + done
+    invariant every at in 0..start { identical(@found[at], (old @found)[at]) }
+    invariant every at in start..@found.size {
+      @found[at].id.week == week
+        and @found[at].id.index == indexes[at - start]
+        and is_difference(@found[at], @weeks)
+    }
+
+    @add(BidId { week, index })
+  }
+
+  prove every at, index in indexes {
+    @found[start + at].id.week == week and @found[start + at].id.index == index
+  }
+
+  prove lists_week(@found, week, @weeks[week])
+  prove @found.all_distinct(difference => difference.id)
+}
+
 fn Tracer.add(edit self, id: BidId) {
+  claim identical(@weeks, old @weeks)
+  claim @found.last() is some(added)
+    and identical(@found, old @found + [added])
+    and added.id == id
+    and (added.won_under == :legacy) == @weeks[id.week].wins(:legacy, id.index)
+
   won_under: Side = if @weeks[id.week].legacy.has_won(id.index) { :legacy } else { :shadow }
   cause = @cause(id, won_under)
   origin = match cause {

@@ -28,6 +28,15 @@ pub fn Week.night(self, side: Side) -> read Night {
   }
 }
 
+pub spec fn Week.wins(self, side: Side, index: Int) -> Bool {
+  @night(side).winners.values().has(index)
+}
+
+// The bid won under one processing, and lost under the other.
+pub spec fn Week.ends_differently(self, index: Int) -> Bool {
+  @wins(:legacy, index) != @wins(:shadow, index)
+}
+
 // The priority order that one processing went by as it awarded this bid.
 pub fn Week.tie_order(self, side: Side, winner: Size) -> List<Text> {
   match side {
