@@ -46,7 +46,6 @@ pub fn Comparison.differences_of(self, manager: Str) -> List<Size> {
 
   var positions = List<Size>()
   for position, difference in @differences {
-    invariant positions.all_distinct(listed => listed)
     invariant every listed in positions {
       listed < position and @bid(@differences[listed].id).manager == manager
     }

@@ -53,11 +53,7 @@ pub fn find(season: Season, weeks: [Week]) -> List<Difference> {
   claim are_differences(result, weeks)
 
   var tracer = Tracer { positions: season.players, weeks, found: [] }
-  for week in 0..weeks.size {
-    invariant identical(tracer.weeks, weeks) and are_differences(tracer.found, weeks[..week])
-
-    tracer.add_week(week)
-  }
+  for week in 0..weeks.size { tracer.add_week(week) }
 
   tracer.found
 }
@@ -103,15 +99,10 @@ fn Tracer.add_week(edit self, week: Size) {
   claim identical(@weeks, old @weeks) and are_differences(@found, @weeks[..=week])
 
   indexes = changed_bids(@weeks[week]).sorted_by(index => @turn(BidId { week, index }))
-  prove indexes.all_distinct(index => index)
-  prove every index in indexes {
-    index < @weeks[week].legacy.bids.size and @weeks[week].ends_differently(index)
-  }
 
   spec start = @found.size
   for done, index in indexes {
     invariant identical(@weeks, old @weeks) and @found.size == start + done
-    invariant every at in 0..start { identical(@found[at], (old @found)[at]) }
     invariant every at in start..@found.size {
       @found[at].id.week == week
         and @found[at].id.index == indexes[at - start]
@@ -119,10 +110,6 @@ fn Tracer.add_week(edit self, week: Size) {
     }
 
     @add(BidId { week, index })
-  }
-
-  prove every at, index in indexes {
-    @found[start + at].id.week == week and @found[start + at].id.index == index
   }
 
   prove lists_week(@found, week, @weeks[week])

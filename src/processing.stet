@@ -78,16 +78,6 @@ fn ask_again(
   }
 
   for index, bid in night.bids {
-    invariant every rule: RosterRule {
-      if rule.is_pythons() {
-        every done in 0..index {
-          if night.bids[done].manager == manager {
-            is_current(faults[done], night.stage(), done, rule, positions)
-          }
-        }
-      }
-    }
-
     if bid.manager == manager { faults[index] = roster_fault(night, index, positions) }
   }
 }

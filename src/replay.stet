@@ -92,11 +92,6 @@ pub fn replay(season: Season) -> List<Week> {
     invariant weeks.size == week
       and is_carried_over(season, weeks, :legacy)
       and is_carried_over(season, weeks, :shadow)
-    invariant every rule: RosterRule {
-      if rule.is_pythons() {
-        every done in weeks { done.keeps_rules(rule, season.players) }
-      }
-    }
 
     invariant if weeks.last() is some(previous) {
       identical(legacy_league, previous.legacy.league)
@@ -143,6 +138,7 @@ fn audit(
 
   var night = Night(opening, bids)
   for index in results.awards {
+    // Each award is checked as it's made, since a later one could mend the roster.
     invariant every rule: RosterRule {
       if rule.is_pythons() { rule.passes_awards(night, positions) }
     }
@@ -154,8 +150,6 @@ fn audit(
     prove every step in 0..=before.winners.size {
       identical(night.stage_before(step), before.stage_before(step))
     }
-
-    prove identical(before.stage_before(before.winners.size), before.stage())
   }
 
   for index, refusal in results.refusals {

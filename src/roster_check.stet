@@ -1,4 +1,6 @@
 // Asks the old module's roster checks about a bid.
+part proofs/roster_check
+
 import ./commissioner { Commissioner, Position, RosterFault }
 import ./night { Night }
 import ./stage { Stage }
@@ -87,14 +89,11 @@ pub fn roster_fault(night: Night, index: Size, positions: Map<Text, Position>) -
   roster = night.league.roster(bid.manager).filter(player => bid.drop != player) + [bid.player]
   asked = roster.map(player => positions[player])
   spec after = night.stage().after(index)
-  prove every player: Text { roster.has(player) == (after.owner(player) == bid.manager) }
-  prove every player in roster { positions.has(player) }
   prove if night.stage().can_award(index) { roster.all_distinct(player => player) } by {
     prove not night.league.owners.has(bid.player)
     prove night.league.roster(bid.manager).all_distinct(player => player)
     spec kept = night.league.roster(bid.manager).filter(player => bid.drop != player)
     prove kept.all_distinct(player => player)
-    distinct_push(kept, bid.player, player => player)
   }
 
   prove if night.stage().can_award(index) {
@@ -104,34 +103,6 @@ pub fn roster_fault(night: Night, index: Size, positions: Map<Text, Position>) -
   }
 
   Commissioner.check_roster(asked)
-}
-
-// A list of a manager's players, in any order, has that manager's lineup.
-proof fn lineups_agree(
-  roster: [Text],
-  asked: [Position],
-  stage: Stage,
-  manager: Text,
-  positions: Map<Text, Position>,
-) {
-  require every player: Text { roster.has(player) == (stage.owner(player) == manager) }
-  require roster.all_distinct(player => player)
-  require asked.size == roster.size,
-    every at, player in roster { positions.get(player) == asked[at] }
-
-  claim lineup_of(asked) == lineup_at(stage, manager, positions)
-
-  prove every position: Position {
-    asked.count(other => other == position) == owned_at(position, stage, manager, positions)
-  } by {
-    spec listed = roster.filter(player => positions.get(player) == position)
-    spec owned = positions.keys()
-      .filter(player => positions.get(player) == position and stage.owner(player) == manager)
-    pigeonhole(listed, player => player, owned)
-    pigeonhole(owned, player => player, listed)
-    prove asked.count(other => other == position)
-      == roster.count(player => positions.get(player) == position)
-  }
 }
 
 pub proof fn same_players_pass_alike(
@@ -146,8 +117,4 @@ pub proof fn same_players_pass_alike(
   }
 
   claim rule.passes(one, manager, positions) == rule.passes(other, manager, positions)
-
-  prove every position: Position {
-    owned_at(position, one, manager, positions) == owned_at(position, other, manager, positions)
-  }
 }

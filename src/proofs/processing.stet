@@ -17,9 +17,6 @@ proof fn best_award_extends(
   prove every step in 0..=before.winners.size {
     identical(after.stage_before(step), before.stage_before(step))
   }
-
-  prove identical(before.stage_before(before.winners.size), before.stage())
-  prove is_best(before.stage(), winner, rule, positions)
 }
 
 // An award changes only one roster, so the other managers' answers still hold.
