@@ -60,6 +60,12 @@ test "the cause is the difference that mattered, and not just the manager's late
   expect found.map(difference => difference.cause)[2..] == [:follows(0), :follows(0)]
 }
 
+test "a win that cost nothing isn't why a budget fell short" {
+  bids = [bid("Ben", 0, "RB Bell", "RB Ames")]
+  found = trace([tied_week(), bids, [bid("Ben", 96, "WR Dunn", "WR 1 of Ben")]])
+  expect found.map(difference => difference.cause)[2..] == [:follows(1), :follows(1)]
+}
+
 test "a tie for different players changes no result, but can settle a later one" {
   found = trace([
     [bid("Ada", 9, "WR Cole", "WR 1 of Ada"), bid("Ada", 5, "RB Ames"), bid("Ben", 5, "RB Bell")],

@@ -56,7 +56,8 @@ fn random_season(seed: u64) -> Season {
 fn tangled_season(seed: u64) -> Season {
   var rng = random.new(seed)
   players = positions()
-  opening = teams(rng.below(40))
+  budget_limit = if rng.chance(0.5) { 8 } else { 40 }
+  opening = teams(rng.below(budget_limit))
   var legacy = copy opening, shadow = copy opening, weeks = List<List<Bid>>()
   for _ in 0..4 {
     var bids = List<Bid>()
