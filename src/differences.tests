@@ -117,6 +117,20 @@ test "a delayed win's cause is what held it up, and not the manager's latest dif
   expect found[3].id == id(2, 2) and found[3].cause == :follows(1)
 }
 
+test "of a delayed win and a difference that both cost money, the later one counts" {
+  // Ben wins Fox and Bell in the old league alone. In the new, his bid for Eng then waits for Fox.
+  spending: List<Bid> = [bid("Ben", 20, "QB Fox"), bid("Ben", 20, "RB Bell", "WR 1 of Ben")]
+  delayed: List<Bid> = [bid("Ben", 35, "K Eng", "QB Fox"), bid("Ben", 1, "QB Fox", "RB Ames")]
+  too_dear = bid("Ben", 26, "WR Dunn", "WR 2 of Ben")
+  found = trace([tied_week(), spending, delayed + [too_dear]])
+  expect found[4].id == id(2, 2) and found[4].cause == :follows(2)
+
+  // This one takes the $25 that the delayed win left.
+  old_only = bid("Ben", 25, "WR 1 of Ada", "RB Bell")
+  again = trace([tied_week(), spending, delayed + [old_only, Bid { ..too_dear, amount: 2 }]])
+  expect again[5].id == id(2, 3) and again[5].cause == :follows(4)
+}
+
 test "a win that was only delayed passes on its cause to a later tie" {
   found = trace([
     tied_week(),
