@@ -19,6 +19,9 @@
 5. No award leaves me with a roster that the commissioner's checks refuse.
 6. My claim gets another look after every award, and the night doesn't end while it could be met.
 7. My account has every claim of mine that ended differently, and no others.
+8. Each week opens with the league that the same processing left the week before.
+9. The cause that my account gives for a claim bears on it, and its places, amounts and players are
+   the true ones.
 
 ## Other rules that a user would notice
 - Both processings get the same bids. Invented managers bid on what they see in the old league, so a
@@ -32,6 +35,10 @@
 - Where several earlier differences contributed to one, the account names the latest. A tie that the
   new rule turned round that night, or a second look, counts as a fresh origin, even if earlier
   differences set the scene for it.
+- A tie is given as the cause only if the two bids were taken in opposite orders. If an equal bid
+  had its turn first under both and was refused under one, the other follows from that refusal.
+- A claim that won under both, but only on a second look under the new, can change a later claim.
+  The account then names the difference that held it up.
 - Two equal bids for different players can change the priority order without changing any result.
   That shows in the weekly table, and is explained only if it later settles a tie.
 - A season is refused if it has an unknown field, player or manager, an illegal opening roster, or a

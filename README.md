@@ -45,22 +45,52 @@ a wrong option or season, and 3 if output was lost.
 
 ## What's proved
 
-- No player is on two rosters.
-- No budget goes below zero. Each night, managers pay for their winning claims and nothing else.
-- During a night, a manager loses a player only if a winning claim of theirs named him as its drop.
-- Each award of the new processing goes to the highest bid that can be met then. Among equal bids it
-  goes to the manager who is ahead at that moment, and then by that manager's ranking. The winner
-  moves to the back, and the night ends only when no claim can be met. Here "can be met" takes the
-  roster checks' answers as given. Asking Python the right question, and again after an award, is
-  only tested.
+These hold for every season, under both processings:
 
-Nothing is proved about the Python. The first three rules are checked for it on every run: each of
-its awards is repeated in the proved code, and has to lead to the teams that Python holds.
+- Each week is run on that week's bids. The first opens with the season's teams, and each other with
+  the league that the same processing left the week before.
+- No player is on two rosters.
+- No budget goes below zero. Managers pay for their winning claims and nothing else, each night and
+  over the season.
+- A manager loses a player only if a winning claim of theirs named him as its drop.
+- No award leaves its winner with a roster that the commissioner's checks refuse.
+
+Under the new processing:
+
+- Every award of a night goes to the highest bid that can be met with the rosters and budgets of
+  that moment. Among equal bids it goes to the manager who is ahead at that moment, and then by that
+  manager's ranking. The winner moves to the back.
+- A night ends only when no claim can be met.
+
+And in the report:
+
+- A manager's account ends with one entry for each claim of theirs that ended differently, and for
+  no other, or else says that there were none. What an entry says is only tested.
+
+### Where the proofs stop
+
+- **Nothing is proved about the Python.** Under the old processing, the rules are checked on every
+  run. Each of its awards is put through the roster checks and repeated in the proved code, and
+  together they have to lead to the teams that Python holds. If not, there's no report. That check
+  doesn't ask whether it picked the right winners, or gave true reasons for its refusals.
+- **The rules about roster checks, and about what can be met, assume one thing:** that whether Python
+  passes a roster depends only on how many players it has at each position. They then hold whatever
+  its limits are.
+- **The proofs are about runs that finish.** They don't rule out a panic or an endless night.
 
 ## What's only tested
 
-- The roster checks, the old module's choice of winners, and carrying each league into the next week.
-- The new processing as a whole, against a slow model that has its own roster rules.
-- The accounts. Picking out a week's changed claims is proved, but listing each under the right
-  manager, tracing its cause and wording it are only tested.
+Drawn seasons, of three managers and up to six weeks, are compared with a slow model of both
+processings that has its own roster rules (src/model.tests). That covers:
+
+- The old module's choice of winners, and the reason that either processing gives for a refusal.
+- Each cause. The difference that a claim "follows from" is the latest one that took its player, or
+  that moved the budget, roster, ownership or priority order toward its loss. Where a delayed win
+  did that, it's the difference that held that win up.
+- Each sentence of an account and of the overview, with its places, amounts and players.
+
+These are tested in other ways:
+
+- The roster checks, for every roster with up to five players at each position, in order and shuffled.
+- That the command prints every manager's account.
 - Reading a season's file, and inventing one.
