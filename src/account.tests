@@ -46,6 +46,30 @@ test "a later tie is explained by what changed the priority order" {
   )
 }
 
+// The headline of each difference that follows `tied_week`'s two.
+fn headlines_after_tie(take weeks: List<List<Bid>>) -> List<Text> {
+  compared = Comparison.of(Season(positions(), teams(), [tied_week()] + weeks))
+  compared.differences[2..].map(difference => compared.headline(difference))
+}
+
+test "a player whom a fallback drops isn't said to stay" {
+  bids = [bid("Ben", 96, "WR Dunn", "WR 1 of Ben"), bid("Ben", 1, "K Eng", "WR 1 of Ben")]
+  expect headlines_after_tie([bids]) == [
+    "Ben misses WR Dunn and drops WR 1 of Ben by another claim",
+    "Ben gains K Eng and drops WR 1 of Ben",
+  ]
+}
+
+test "a manager who gets the player by another claim isn't said to miss him" {
+  expect headlines_after_tie([[bid("Ada", 3, "RB Bell", "RB Ames"), bid("Ada", 2, "RB Bell")]])
+    == ["Ada gets RB Bell by another claim and doesn't drop RB Ames", "Ada gains RB Bell"]
+}
+
+test "a manager who has the player already isn't said to miss him" {
+  expect headlines_after_tie([[bid("Ada", 1, "RB Bell", "RB Ames")], [bid("Ben", 1, "RB Ames")]])
+    == ["Ada misses RB Bell and doesn't drop RB Ames", "Ben already has RB Ames"]
+}
+
 test "an account has each of its manager's changed claims, and no others" (seed: u64) {
   var rng = random.new(seed)
   bids = List.filled_by(5, _ => random_bids(edit rng))
