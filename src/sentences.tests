@@ -170,6 +170,40 @@ fn last_player_won(model: Model, manager: Str, before_award: BidId) -> Text {
   player
 }
 
+test "what a headline says of a player is what became of him in the new league" (seed: u64) {
+  for season in drawn_seasons(seed) {
+    model = Model.of(season)
+    compared = Comparison.of(season)
+    for difference in compared.differences {
+      bid = model.bid(difference.id)
+      fate = fate_of(model, difference.id)
+      headline = compared.headline(difference)
+      expect headline.contains(" misses {bid.player}") == not fate.has_player
+      if bid.drop is some(dropped) {
+        expect headline.contains(" drops {dropped}") == fate.loses_drop
+        expect headline.contains(" doesn't drop {dropped}") == not fate.loses_drop
+      }
+    }
+  }
+}
+
+// What happens to a bid's two players on its manager's new roster, at any time that night.
+data Fate { has_player: Bool, loses_drop: Bool }
+
+fn fate_of(model: Model, id: BidId) -> Fate {
+  bid = model.bid(id)
+  turns = model.shadow[id.week].turns
+  Fate {
+    has_player: turns.any(turn => {
+      owner_in(turn.before, bid.player) == bid.manager
+        or owner_in(turn.after, bid.player) == bid.manager
+    }),
+    loses_drop: bid.drop is some(dropped) and turns.any(turn => {
+      owner_in(turn.before, dropped) == bid.manager and owner_in(turn.after, dropped) is none
+    }),
+  }
+}
+
 test "every number and link in the overview is the true one" (seed: u64) {
   for season in drawn_seasons(seed) {
     model = Model.of(season)
