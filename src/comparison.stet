@@ -64,16 +64,31 @@ pub fn Comparison.final_league(self, side: Side) -> League {
   if @weeks.last() is some(week) { week.night(side).league } else { @season.opening() }
 }
 
-// What a difference means under the new processing, as in "Ada gains Otis Vetch".
+// What a difference means under the new processing, as in "Ada gains Otis Vetch". A bid that loses
+// there may have a fallback for the same player, or with the same drop.
 pub fn Comparison.headline(self, difference: Difference) -> Text {
   bid = @bid(difference.id)
-  (add_verb, drop_verb) = match difference.won_under {
-    :legacy => ("misses", "doesn't drop")
-    :shadow => ("gains", "drops")
+  if difference.won_under is :shadow {
+    drop = if bid.drop is some(dropped) { " and drops {dropped}" } else { "" }
+    return "{bid.manager} gains {bid.player}{drop}"
   }
 
-  drop = if bid.drop is some(dropped) { " and {drop_verb} {dropped}" } else { "" }
-  "{bid.manager} {add_verb} {bid.player}{drop}"
+  night = @weeks[difference.id.week].shadow
+  wins = night.awards_to(bid.manager)
+  outcome = if night.opening.owners.get(bid.player) == bid.manager {
+    "{bid.manager} already has {bid.player}"
+  } else if wins.any(index => night.bids[index].player == bid.player) {
+    "{bid.manager} gets {bid.player} by another claim"
+  } else {
+    "{bid.manager} misses {bid.player}"
+  }
+
+  dropped = bid.drop else return outcome
+  if wins.any(index => night.bids[index].drop == dropped) {
+    "{outcome} and drops {dropped} by another claim"
+  } else {
+    "{outcome} and doesn't drop {dropped}"
+  }
 }
 
 pub fn Comparison.origin_title(self, origin: Origin) -> Text {

@@ -248,8 +248,7 @@ fn net_gain(bid: Bid, counts: fn(Str) -> Bool) -> Int {
 fn Tracer.was_awarded_before(self, award: BidId, side: Side, id: BidId) -> Bool {
   if award.week < id.week { return true }
 
-  night = @weeks[id.week].night(side)
-  own_awards = night.awards().filter(index => night.bids[index].manager == @bid(id).manager)
+  own_awards = @weeks[id.week].night(side).awards_to(@bid(id).manager)
   position = own_awards.find(award.index) else return false
   own_awards[..position].all(index => @turn(BidId { week: id.week, index }) < @turn(id))
 }

@@ -72,6 +72,10 @@ pub fn Night.new(take opening: League, take bids: List<Bid>) -> Night {
 // The indexes of the winning bids, in the order that they were awarded.
 pub fn Night.awards(self) -> List<Size> { @winners.values() }
 
+pub fn Night.awards_to(self, manager: Str) -> List<Size> {
+  @awards().filter(index => @bids[index].manager == manager)
+}
+
 pub fn Night.has_won(self, index: Size) -> Bool {
   claim result == @winners.values().has(index)
 

@@ -110,14 +110,24 @@ fn true_why(model: Model, difference: Difference) -> Text {
 
 fn true_headline(model: Model, id: BidId) -> Text {
   bid = model.bid(id)
-  (adds, drops) = if model.winners(id).has(:shadow) {
-    ("gains", "drops")
-  } else {
-    ("misses", "doesn't drop")
+  has_won = model.winners(id).has(:shadow)
+  fate = fate_of(model, id)
+  had_player = owner_in(model.shadow[id.week].opening, bid.player) == bid.manager
+  adds = match (has_won, fate.has_player, had_player) {
+    (true, _, _) => "gains {bid.player}"
+    (false, true, true) => "already has {bid.player}"
+    (false, true, false) => "gets {bid.player} by another claim"
+    (false, false, _) => "misses {bid.player}"
   }
 
-  dropped = bid.drop else return "{bid.manager} {adds} {bid.player}"
-  "{bid.manager} {adds} {bid.player} and {drops} {dropped}"
+  dropped = bid.drop else return "{bid.manager} {adds}"
+  drops = match (has_won, fate.loses_drop) {
+    (true, _) => "drops {dropped}"
+    (false, true) => "drops {dropped} by another claim"
+    (false, false) => "doesn't drop {dropped}"
+  }
+
+  "{bid.manager} {adds} and {drops}"
 }
 
 fn true_title(model: Model, origin: Origin) -> Text {
