@@ -98,6 +98,25 @@ test "a second look is an origin of its own" {
   expect found.map(difference => difference.cause) == [:rule(:second_look(id(0, 0))), :follows(0)]
 }
 
+// Each of these bids waits for a second kicker in the new league. In the old one, the tie has put
+// something in its way that a kicker wouldn't move.
+test "a second look isn't the cause where going back wouldn't have helped the old module" {
+  kicker = bid("Cy", 2, "K Eng")
+  owned = trace([
+    tied_week(),
+    [bid("Ben", 1, "RB Bell", "RB Ames")],
+    [bid("Cy", 9, "RB Ames", "K 1 of Cy"), kicker],
+  ])
+  expect owned[3].id == id(2, 0) and owned[3].cause == :follows(2)
+
+  outbid = [bid("Ada", 10, "RB Bell", "RB Ames"), bid("Cy", 9, "RB Bell", "K 1 of Cy"), kicker]
+  expect causes_after_tie(outbid) == [:follows(0), :follows(2)]
+
+  // Ames has left Ada with too little money for Fox, and no room for Bell.
+  stopped = each(bid("Ada", 90, "QB Fox", "K 1 of Ada"), bid("Ada", 9, "RB Bell", "K 1 of Ada"))
+  expect causes_after_tie([stopped, bid("Ada", 0, "K Eng", "WR 2 of Ada")]) == [:follows(0)]
+}
+
 // After `tied_week`, Ben wins Bell in both leagues. But in the new one he has too many running
 // backs until he drops Ames, so that takes a second look.
 fn delayed_win() -> List<Bid> {
