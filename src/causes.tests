@@ -37,7 +37,7 @@ fn check_causes(season: Season) {
 type Expected = second_look | tie_break(Tie) | award(BidId) | order(BidId)
 
 fn expected_cause(model: Model, id: BidId, won_under: Side) -> Expected {
-  if model.first_turn(won_under, id).refusal is not none { return :second_look }
+  if won_under is :shadow and waiting_eased_old_refusal(model, id) { return :second_look }
 
   lost_under = won_under.other()
   some(:taken(index)) = model.first_turn(lost_under, id).refusal
@@ -53,6 +53,16 @@ fn expected_cause(model: Model, id: BidId, won_under: Side) -> Expected {
   } else {
     cause_of_swap(model, rival, id)
   }
+}
+
+// Going back to a bid would help the old module only if the wait eases what stopped it there.
+fn waiting_eased_old_refusal(model: Model, id: BidId) -> Bool {
+  refusal = model.first_turn(:legacy, id).refusal else panic("it won under the new alone")
+  if refusal is :taken(_) { return false }
+
+  night = model.shadow[id.week]
+  pressure(model, night.turns[night.time_of_win(id.index)].before, refusal, model.bid(id))
+    < pressure(model, night.first_turn(id.index).before, refusal, model.bid(id))
 }
 
 // How near these teams are to bringing this refusal on the bid.
