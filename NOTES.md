@@ -33,8 +33,10 @@
 - A claim that is waiting for a second look doesn't hold its player against lower bids.
 - The reason given for a lost claim is the one that applied when its turn first came.
 - Where several earlier differences contributed to one, the account names the latest. A tie that the
-  new rule turned round that night, or a second look, counts as a fresh origin, even if earlier
-  differences set the scene for it.
+  new rule turned round that night counts as a fresh origin, even if earlier differences set the
+  scene for it.
+- A second look is an origin only if the wins that the claim waited through would lift the old
+  module's refusal. Otherwise the account names the difference behind that refusal.
 - A tie is given as the cause only if the two bids were taken in opposite orders. If an equal bid
   had its turn first under both and was refused under one, the other follows from that refusal.
 - A claim that won under both, but only on a second look under the new, can change a later claim.

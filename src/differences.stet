@@ -135,11 +135,12 @@ fn Tracer.add(edit self, id: BidId) {
 
 fn Tracer.cause(self, id: BidId, won_under: Side) -> Cause {
   week = @weeks[id.week]
-  if week.night(won_under).won_on_second_look(id.index) { return :rule(:second_look(id)) }
-
   lost_under = won_under.other()
-  :taken(index) = week.night(lost_under).refusals[id.index]
-    else return :follows(@cause_of_refusal(id, lost_under))
+  refusal = week.night(lost_under).refusals[id.index]
+  :taken(index) = refusal else {
+    if won_under is :shadow and @waiting_lifts(refusal, id) { return :rule(:second_look(id)) }
+    return :follows(@cause_of_refusal(id, lost_under))
+  }
 
   rival = BidId { week: id.week, index }
 
@@ -153,6 +154,17 @@ fn Tracer.cause(self, id: BidId, won_under: Side) -> Cause {
 
   // The rival was ahead under both processings, and something else stopped it under one of them.
   :follows(@position_of(rival) else panic("only one bid can win a player"))
+}
+
+// Whether the manager's wins between this bid's turn and its award, under the new processing, would
+// lift the old module's refusal. If not, a second look would have made no difference there.
+fn Tracer.waiting_lifts(self, refusal: Refusal, id: BidId) -> Bool {
+  night = @weeks[id.week].shadow
+  wins = night.awards_to(@bid(id).manager)
+  end = wins.find(id.index) else panic("it won under the new processing")
+  start = wins.find_where(index => @turn(BidId { ..id, index }) >= @turn(id))
+    else panic("the bid itself is among them")
+  wins[start..end].sum(index => @push_toward(refusal, @bid(id), night.bids[index])) < 0
 }
 
 // Two equal bids were taken in opposite orders. If the night began with their managers in the same
