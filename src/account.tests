@@ -46,6 +46,17 @@ test "a later tie is explained by what changed the priority order" {
   )
 }
 
+test "a second look names the win that let it through, and not just the latest" {
+  // Eng lets both Fox and Bell through, and Fox is awarded first.
+  bids = [
+    bid("Ada", 20, "RB Ames", "WR 1 of Ada"),
+    bid("Ada", 9, "QB Fox", "K 1 of Ada"),
+    bid("Ada", 8, "RB Bell"),
+    bid("Ada", 2, "K Eng", "RB 1 of Ada"),
+  ]
+  expect account_of("Ada", [bids]).count("awarded it once Ada had won K Eng.") == 2
+}
+
 // The headline of each difference that follows `tied_week`'s two.
 fn headlines_after_tie(take weeks: List<List<Bid>>) -> List<Text> {
   compared = Comparison.of(Season(positions(), teams(), [tied_week()] + weeks))
