@@ -2,7 +2,7 @@
 import random
 import ./commissioner { Position }
 import ./league { Bid, Dollars, Team }
-import ./model { model_night, owner_in }
+import ./model { model_night, owner_in, team_refusal }
 import ./season { Season }
 
 // The roster has one free spot, room for one more running back, and no kicker to spare.
@@ -43,7 +43,7 @@ pub fn random_bids(edit rng: random.Rng) -> List<Bid> {
 fn pick(edit rng: random.Rng, names: [Text]) -> Text { names[rng.below(names.size)] }
 
 pub fn drawn_seasons(seed: u64) -> List<Season> {
-  [random_season(seed), tangled_season(seed), delayed_season(seed)]
+  [random_season(seed), tangled_season(seed), delayed_season(seed), waiting_season(seed)]
 }
 
 fn random_season(seed: u64) -> Season {
@@ -112,4 +112,43 @@ fn delayed_season(seed: u64) -> Season {
   }
 
   Season(positions(), teams(), weeks)
+}
+
+// It's rare, too, for several bids to wait on one win. Here every manager's do, in one of the two
+// leagues.
+fn waiting_season(seed: u64) -> Season {
+  var rng = random.new(seed)
+  players = positions()
+  var legacy = teams(), shadow = teams(), weeks = List<List<Bid>>()
+  for _ in 0..3 {
+    seen = if rng.chance(0.5) { legacy } else { shadow }
+    bids = seen.flat_map(own => waiting_bids(edit rng, seen, own, players))
+    legacy = model_night(:legacy, legacy, bids, players).closing
+    shadow = model_night(:shadow, shadow, bids, players).closing
+    weeks.push(bids)
+  }
+
+  Season(players, teams(), weeks)
+}
+
+// A bid of $0, and up to five that can't be met until it has won.
+fn waiting_bids(
+  edit rng: random.Rng,
+  before: [Team],
+  own: Team,
+  players: Map<Text, Position>,
+) -> List<Bid> {
+  unowned = players.keys().filter(player => owner_in(before, player) is none)
+  lowest = bid(own.manager, 0, pick(edit rng, unowned), pick(edit rng, own.roster))
+  after = model_night(:shadow, before, [lowest], players).closing
+  tries = List.filled_by(40, _ => {
+    drop = pick(edit rng, own.roster + [lowest.player])
+    bid(own.manager, rng.below(3), pick(edit rng, unowned), drop)
+  })
+
+  waiting = tries.filter(offer => {
+    team_refusal(before, offer, players) is not none and team_refusal(after, offer, players) is none
+  })
+
+  waiting.first_items(5) + [lowest]
 }

@@ -121,15 +121,20 @@ pub fn model_night(
 }
 
 fn ModelNight.refusal(self, bids: [Bid], bid: Bid, positions: Map<Text, Position>) -> Refusal? {
-  team = team_in(@closing, bid.manager)
   if owner_in(@opening, bid.player) is some(owner) { return :owned(owner) }
   for winner in @awards() {
     if bids[winner].player == bid.player { return :taken(winner) }
   }
 
+  team_refusal(@closing, bid, positions)
+}
+
+// What stops a bid for a player who is free.
+pub fn team_refusal(teams: [Team], bid: Bid, positions: Map<Text, Position>) -> Refusal? {
+  team = team_in(teams, bid.manager)
   if bid.drop is some(dropped) and not team.roster.has(dropped) { return :drop_missing }
   if bid.amount > team.budget { return :over_budget(team.budget) }
-  roster = team_in(after_award(@closing, bid), bid.manager).roster
+  roster = team_in(after_award(teams, bid), bid.manager).roster
   :roster(try model_fault(roster.map(player => positions[player])))
 }
 

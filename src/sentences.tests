@@ -4,7 +4,7 @@ import ./account { account }
 import ./comparison { Comparison }
 import ./differences { BidId, Difference, Origin }
 import ./helpers { drawn_seasons }
-import ./model { Model, owner_in, place_in, team_in }
+import ./model { Model, owner_in, place_in, team_in, team_refusal }
 import ./overview { overview }
 import ./replay { Side }
 
@@ -146,9 +146,20 @@ fn true_story(model: Model, origin: Origin) -> Text {
       expect Side.all.all(side => model.first_turn(side, id).refusal is not none)
       "In week {id.week + 1}, {bid.manager}'s bid for {bid.player} couldn't be met when its turn "
         + "came, and the old module never goes back to a claim. The new processing awarded it once "
-        + "{bid.manager} had won {last_player_won(model, bid.manager, id)}."
+        + "{bid.manager} had won {player_waited_for(model, id)}."
     }
   }
+}
+
+// The last player to be awarded while this bid still couldn't be met.
+fn player_waited_for(model: Model, id: BidId) -> Text {
+  night = model.shadow[id.week]
+  award = night.turns[..night.time_of_win(id.index)].last_where(turn => {
+    turn.refusal is none
+      and team_refusal(turn.before, model.bid(id), model.season.players) is not none
+  }) else panic("it didn't wait")
+
+  model.season.weeks[id.week][award.index].player
 }
 
 fn true_tie_story(model: Model, legacy_first: BidId, shadow_first: BidId) -> Text {
