@@ -120,9 +120,10 @@ pub fn Comparison.origin_story(self, origin: Origin) -> Text {
     }
     :second_look(id) => {
       bid = @bid(id)
+      awaited = @bid(BidId { ..id, index: @weeks[id.week].shadow.cleared_by[id.index] })
       "In week {id.week + 1}, {bid.manager}'s bid for {bid.player} couldn't be met when its turn "
         + "came, and the old module never goes back to a claim. The new processing awarded it once "
-        + "{bid.manager} had won {@previous_win(bid.manager, id).player}."
+        + "{bid.manager} had won {awaited.player}."
     }
   }
 }
@@ -133,6 +134,6 @@ fn Comparison.previous_win(self, manager: Str, award: BidId) -> read Bid {
   awards = night.awards()
   position = awards.find(award.index) else panic("an origin's bid won under the new processing")
   index = awards[..position].last_where(earlier => night.bids[earlier].manager == manager)
-    else panic("neither change of rule affects a manager who hasn't won yet")
+    else panic("the new tie-break sends back only a manager who has won")
   night.bids[index]
 }

@@ -14,6 +14,9 @@ pub type Night {
 
   // Why each bid was refused when its turn first came. It stays here if the bid wins later.
   pub readonly refusals: Map<Size, Refusal>,
+
+  // For each refused bid that has become possible, the award that cleared its way.
+  pub readonly cleared_by: Map<Size, Size>,
 }
   // Each award went to a bid for that player, who was unowned when the night began.
   claim every player, index in @winners {
@@ -66,7 +69,7 @@ pub spec fn Night.stage_before(self, step: Int) -> Stage {
 }
 
 pub fn Night.new(take opening: League, take bids: List<Bid>) -> Night {
-  Night { bids, opening, league: opening, winners: Map(), refusals: Map() }
+  Night { bids, opening, league: opening, winners: Map(), refusals: Map(), cleared_by: Map() }
 }
 
 // The indexes of the winning bids, in the order that they were awarded.
@@ -134,4 +137,14 @@ pub fn Night.refuse(edit self, index: Size, take refusal: Refusal) {
   require not @refusals.has(index)
 
   @refusals[index] = refusal
+}
+
+// Records whether a refused bid can be met after an award. One award can clear its way and the next
+// can block it again.
+pub fn Night.reconsider(edit self, index: Size, award: Size, can_be_met: Bool) {
+  if not can_be_met {
+    @cleared_by.swap_remove(index)
+  } else if not @cleared_by.has(index) {
+    @cleared_by[index] = award
+  }
 }

@@ -52,6 +52,7 @@ pub fn process(take opening: League, bids: [Bid], positions: Map<Text, Position>
 
     // The award changed only one roster, so the other managers' answers still hold.
     ask_again(edit faults, night, bids[winner].manager, positions)
+    reconsider_refused(edit night, faults, winner)
   }
 }
 
@@ -220,5 +221,14 @@ fn refuse_bids_before(edit night: Night, faults: [RosterFault?], best: Size?) {
     refusal =
       night.obstacle(index) else :roster(faults[index] else panic("it would be the best bid"))
     night.refuse(index, refusal)
+  }
+}
+
+// An award can clear the way only for its own manager's bids.
+fn reconsider_refused(edit night: Night, faults: [RosterFault?], winner: Size) {
+  for index in 0..night.bids.size {
+    if night.bids[index].manager != night.bids[winner].manager { continue }
+    if night.has_won(index) or not night.refusals.has(index) { continue }
+    night.reconsider(index, winner, faults[index] is none and night.obstacle(index) is none)
   }
 }

@@ -48,6 +48,20 @@ test "a refused bid wins once an award makes its roster legal" {
   expect night.refusals[0] == :roster(:too_few(:k)) and night.refusals[2] == :taken(0)
 }
 
+test "a bid whose way is cleared, blocked and cleared again has waited for the last award" {
+  // Once Ada has Ames, the bid for Bell needs a third receiver. Cole is one, until Fox replaces
+  // him.
+  night = new_night([
+    bid("Ada", 20, "RB Ames", "WR 1 of Ada"),
+    bid("Ada", 9, "QB Fox", "WR Cole"),
+    bid("Ada", 8, "RB Bell", "WR 2 of Ada"),
+    bid("Ada", 2, "WR Cole", "RB 1 of Ada"),
+    bid("Ada", 1, "WR Dunn"),
+  ])
+  expect night.awards() == [0, 3, 1, 4, 2]
+  expect night.cleared_by[1] == 3 and night.cleared_by[2] == 4
+}
+
 test "a refused bid doesn't hold its player while it waits" {
   night = new_night([
     bid("Ada", 9, "RB Ames", "K 1 of Ada"),
