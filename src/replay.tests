@@ -1,5 +1,5 @@
 import random
-import ./commissioner { Commissioner }
+import ./commissioner { Commissioner, Refusal }
 import ./helpers { bid, drawn_seasons, positions, random_bids, team, teams }
 import ./model { model_season }
 
@@ -94,17 +94,20 @@ test "the old module's teams have to be what its awards lead to" {
   expect audit(opening, bids, positions(), results, [wrong_ben, team("Cy"), ada]) is none
 }
 
-// The old module reports these awards, and holds just the teams that they lead to.
-fn accepts_awards(bids: [Bid], awards: [Size]) -> Bool {
+// The old module reports these results, and holds just the teams that they lead to.
+fn accepts(bids: [Bid], results: Results) -> Bool {
   var after = League.of(teams()) catch _ { panic("the teams are valid") }
   opening = after
-  for index in awards { after.award(bids[index]) }
+  for index in results.awards { after.award(bids[index]) }
   held = after.priority.map(manager => {
     Team { manager, budget: after.budget(manager), roster: after.roster(manager) }
   })
 
-  results = Results { awards, refusals: List.filled(bids.size, none) }
   audit(opening, bids, positions(), results, held) is not none
+}
+
+fn accepts_awards(bids: [Bid], awards: [Size]) -> Bool {
+  accepts(bids, Results { awards, refusals: List.filled(bids.size, none) })
 }
 
 test "an old award can't leave a roster that the checks refuse" {
@@ -120,4 +123,21 @@ test "an old award can't leave a roster that the checks refuse" {
 test "an old award can't leave a refused roster even until the next award" {
   bids = [bid("Ada", 9, "RB Ames", "K 1 of Ada"), bid("Ada", 2, "K Eng")]
   expect accepts_awards(bids, [1, 0]) and not accepts_awards(bids, [0, 1])
+}
+
+test "the old module can't give a player to a lower bid, or a tie to the manager who was behind" {
+  bids = [bid("Ada", 5, "RB Ames"), bid("Ben", each(4, 5), "RB Ames")]
+  expect accepts(bids, Results { awards: [0], refusals: [none, :taken(0)] })
+  expect not accepts(bids, Results { awards: [1], refusals: [:taken(1), none] })
+}
+
+test "the old module can't refuse a bid for a reason that isn't so" {
+  too_dear = [bid("Ada", 101, "RB Ames")]
+  expect accepts(too_dear, Results { awards: [], refusals: [:over_budget(100)] })
+  expect not accepts(too_dear, Results {
+    awards: [],
+    refusals: [each(Refusal.over_budget(7), :owned("Ben"), :taken(9), :drop_missing)],
+  })
+
+  expect not accepts([bid("Ada", 5, "RB Ames")], Results { awards: [], refusals: [:roster(:full)] })
 }
