@@ -1,7 +1,7 @@
 import random
 import ./commissioner { Commissioner, Refusal }
 import ./helpers { bid, drawn_seasons, positions, random_bids, team, teams }
-import ./model { model_season }
+import ./model { model_night, model_season }
 
 test "each processing carries its own league into the next week" {
   weeks = replay(Season(positions(), teams(), [
@@ -140,4 +140,32 @@ test "the old module can't refuse a bid for a reason that isn't so" {
   })
 
   expect not accepts([bid("Ada", 5, "RB Ames")], Results { awards: [], refusals: [:roster(:full)] })
+}
+
+fn model_results(opening: [Team], bids: [Bid]) -> Results {
+  night = model_night(:legacy, opening, bids, positions())
+  Results {
+    awards: night.awards(),
+    refusals: List.filled_by(bids.size, index => night.first_turn(index).refusal),
+  }
+}
+
+test "whatever the old module gets wrong, only the true results are accepted" (seed: u64) {
+  var rng = random.new(seed)
+  bids = random_bids(edit rng)
+  truth = model_results(teams(), bids)
+  expect accepts(bids, truth)
+
+  var wrong_order = teams(), wrong_reasons = copy truth.refusals
+  rng.shuffle(edit wrong_order)
+  rng.shuffle(edit wrong_reasons)
+  wrong_amounts = bids.map(offer => Bid { ..offer, amount: rng.below(4) })
+  for results in [
+    model_results(wrong_order, bids),
+    model_results(teams(), wrong_amounts),
+    model_results(teams(budget: 2), bids),
+    Results { ..truth, refusals: wrong_reasons },
+  ] {
+    expect accepts(bids, results) == (results == truth)
+  }
 }
