@@ -1,7 +1,7 @@
 // Finds the bids that ended differently, and traces each to the change of rule that it began with.
 import ./commissioner { Position, Refusal }
 import ./league { Bid }
-import ./replay { Side, Week }
+import ./replay { Side, Week, legacy_turn }
 import ./season { Season }
 
 // One of a season's bids. Both numbers count from 0.
@@ -78,10 +78,8 @@ type Tracer { positions: read Map<Text, Position>, weeks: [Week], found: List<Di
 
 fn Tracer.bid(self, id: BidId) -> read Bid { @weeks[id.week].legacy.bids[id.index] }
 
-// Sorts bids into the order in which the old module takes them.
-fn Tracer.turn(self, id: BidId) -> (Int, Int, Int, Int) {
-  bid = @bid(id)
-  (id.week, -bid.amount, @weeks[id.week].legacy.opening.place(bid.manager), id.index)
+fn Tracer.turn(self, id: BidId) -> (Int, (Int, Int, Int)) {
+  (id.week, legacy_turn(@weeks[id.week].legacy, id.index))
 }
 
 fn Tracer.count_before(self, id: BidId) -> Size {

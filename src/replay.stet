@@ -112,9 +112,15 @@ pub fn replay(season: Season) -> List<Week> {
   weeks
 }
 
-// Nothing is proved about Python, so this repeats its awards in a Night, where the rules are
-// proved. Returns none unless each one is allowed and passes the roster checks, and together they
-// lead to the teams that Python holds.
+// Sorts a night's bids into the order in which the old module takes them.
+pub fn legacy_turn(night: Night, index: Size) -> (Int, Int, Int) {
+  bid = night.bids[index]
+  (-bid.amount, night.opening.place(bid.manager), index)
+}
+
+// Nothing is proved about Python, so this repeats its night in a Night, where the rules are proved.
+// Returns none unless each bid got the right answer at its turn, and the awards lead to the teams
+// that Python holds.
 fn audit(
   take opening: League,
   bids: [Bid],
@@ -137,25 +143,30 @@ fn audit(
   if results.refusals.size != bids.size { return none }
 
   var night = Night(opening, bids)
-  for index in results.awards {
+  queue =
+    List.filled_by(bids.size, index => Size(index)).sorted_by(index => legacy_turn(night, index))
+  for index in queue {
     // Each award is checked as it's made, since a later one could mend the roster.
     invariant every rule: RosterRule {
       if rule.is_pythons() { rule.passes_awards(night, positions) }
     }
 
-    if index >= bids.size or night.obstacle(index) is not none { return none }
-    if roster_fault(night, index, positions) is not none { return none }
-    spec before = night
-    night.award(index)
-    prove every step in 0..=before.winners.size {
-      identical(night.stage_before(step), before.stage_before(step))
+    if night.obstacle(index) is some(obstacle) {
+      night.refuse(index, obstacle)
+    } else if roster_fault(night, index, positions) is some(fault) {
+      night.refuse(index, :roster(fault))
+    } else {
+      spec before = night
+      night.award(index)
+      prove every step in 0..=before.winners.size {
+        identical(night.stage_before(step), before.stage_before(step))
+      }
     }
+
+    if night.refusals.get(index) != results.refusals[index] { return none }
   }
 
-  for index, refusal in results.refusals {
-    if night.has_won(index) != (refusal is none) { return none }
-    if refusal is some(reason) { night.refuse(index, reason) }
-  }
+  if night.awards() != results.awards { return none }
 
   reported = League.of(teams) catch _ { return none }
   if reported == night.league { night } else { none }

@@ -121,8 +121,9 @@ test "an old award can't leave a roster that the checks refuse" {
 }
 
 test "an old award can't leave a refused roster even until the next award" {
-  bids = [bid("Ada", 9, "RB Ames", "K 1 of Ada"), bid("Ada", 2, "K Eng")]
-  expect accepts_awards(bids, [1, 0]) and not accepts_awards(bids, [0, 1])
+  swap_kicker = bid("Ada", 9, "RB Ames", "K 1 of Ada")
+  expect accepts_awards([swap_kicker, bid("Ada", 10, "K Eng")], [1, 0])
+  expect not accepts_awards([swap_kicker, bid("Ada", 2, "K Eng")], [0, 1])
 }
 
 test "the old module can't give a player to a lower bid, or a tie to the manager who was behind" {
