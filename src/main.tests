@@ -1,6 +1,7 @@
 // These tests run the real main on a simulated machine.
 import server/scenarios { CommandResult, run_command, start_command }
 import ./commissioner { OldLeague, Results }
+import ./league { Team }
 
 const example: [u8] = embed "../examples/three-weeks.json"
 const example_report: [u8] = embed "../examples/three-weeks.txt"
@@ -11,6 +12,10 @@ fn with_tool(scene: fn()) {
 
 fn refused(message: Str) -> CommandResult {
   CommandResult { exit_code: 2, stderr: "waivers: {message}\n" }
+}
+
+fn rule_broken() -> CommandResult {
+  CommandResult { exit_code: 1, stderr: "waivers: the old module broke a league rule in week 1\n" }
 }
 
 test "the example season gives its report, from a file or from standard input" with scenarios {
@@ -64,10 +69,15 @@ test "a season that can't be used is refused, with the reason" with scenarios {
 test "nothing is reported if the old module breaks a rule" with scenarios {
   with_tool(() => {
     OldLeague.process.answer_next(Results { awards: [1, 2], refusals: [:drop_missing, none, none] })
-    expect run_command("replay season.json") == CommandResult {
-      exit_code: 1,
-      stderr: "waivers: the old module broke a league rule in week 1\n",
-    }
+    expect run_command("replay season.json") == rule_broken()
+  })
+}
+
+test "a budget below zero in the old module is a broken rule, and not a crash" with scenarios {
+  with_tool(() => {
+    overdrawn = Season.read(example).teams.map(team => Team { ..team, budget: team.budget - 101 })
+    OldLeague.teams.answer_next(overdrawn)
+    expect run_command("replay season.json") == rule_broken()
   })
 }
 
