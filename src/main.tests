@@ -1,6 +1,6 @@
 // These tests run the real main on a simulated machine.
 import server/scenarios { CommandResult, run_command, start_command }
-import ./commissioner { OldLeague, Results }
+import ./commissioner { OldLeague, Refusal, Results }
 import ./league { Team }
 
 const example: [u8] = embed "../examples/three-weeks.json"
@@ -78,6 +78,25 @@ test "a budget below zero in the old module is a broken rule, and not a crash" w
     overdrawn = Season.read(example).teams.map(team => Team { ..team, budget: team.budget - 101 })
     OldLeague.teams.answer_next(overdrawn)
     expect run_command("replay season.json") == rule_broken()
+  })
+}
+
+test "every command that runs the old module stops at a wrong answer" with scenarios {
+  command = each("replay season.json", "replay", "invent")
+  season = if command == "replay season.json" { Season.read(example) } else { invent(default_seed) }
+  amount = each(Int.max_value(), 0, -1, Int.min_value())
+  wrong_answer = each(0..3)
+  with_tool(() => {
+    match wrong_answer {
+      0 => OldLeague.process.answer_next(Results {
+        awards: [],
+        refusals: season.weeks[0].map(_ => some(Refusal.over_budget(amount))),
+      })
+      1 => OldLeague.teams.answer_next(season.teams.map(team => Team { ..team, budget: amount }))
+      else => OldLeague.teams.answer_next(season.teams.map(team => Team { ..team, roster: [] }))
+    }
+
+    expect run_command(command) == rule_broken()
   })
 }
 
