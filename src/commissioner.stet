@@ -1,6 +1,6 @@
 // The commissioner's older Python module, legacy/fantasy_league.py. commissioner.py is the glue.
 import json { Json }
-import ./league { Bid, Dollars, Team }
+import ./league { Bid, Team }
 
 pub table Position | label: Str {
   qb               | "QB"
@@ -33,7 +33,7 @@ pub type Refusal =
   | owned(by: Text)  // The player was on this manager's roster when the night began.
   | taken(by: Size)  // The player has gone tonight, to the bid at this index.
   | drop_missing
-  | over_budget(left: Dollars)
+  | over_budget(left: Int)
   | roster(RosterFault)
 
 pub data Results {

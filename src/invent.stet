@@ -2,7 +2,8 @@
 // would have, so their later bids may not fit the league that the new processing leads to.
 import random { Rng }
 import ./commissioner { OldLeague, Position }
-import ./league { Bid, Dollars, Team }
+import ./league { Bid, Dollars, League, Team }
+import ./replay { RuleBroken, audit }
 import ./season { Season }
 
 const week_count = 14
@@ -36,11 +37,14 @@ pub fn invent(seed: Int) -> Season {
   teams = draft(edit rng, players)
 
   var old_league = OldLeague.open(positions, teams)
-  var weeks = List<List<Bid>>()
-  for _ in 0..week_count {
+  var standings = copy teams, weeks = List<List<Bid>>()
+  for week in 0..week_count {
     for edit player in players { player.form += rng.between(-15, 15) }
-    bids = invent_bids(edit rng, players, old_league.teams())
-    _ = old_league.process(bids)
+    bids = invent_bids(edit rng, players, standings)
+    opening = League.of(standings) catch _ { panic("drafted and audited teams are valid") }
+    results = old_league.process(bids)
+    standings = old_league.teams()
+    if audit(opening, bids, positions, results, standings) is none { fail RuleBroken { week } }
     weeks.push(bids)
   }
 

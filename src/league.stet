@@ -3,7 +3,9 @@ import json { Json }
 
 pub type Dollars = Int where it >= 0
 
-pub data Team { manager: Text, budget: Dollars, roster: List<Text> }
+// A team as a file or the old module reports it. `League.of` checks it, so that a budget below zero
+// from Python is a broken rule. As Dollars, it would be a panic.
+pub data Team { manager: Text, budget: Int, roster: List<Text> }
 
 // What managers call a claim, since that word is taken in Stet: an offer for a player, and perhaps
 // someone to drop if it wins.
@@ -12,7 +14,7 @@ pub data Bid { manager: Text, player: Text, amount: Dollars, drop: Text? = none 
 Team is Json
 Bid is Json { amount as "bid" }
 
-pub type Conflict = manager_twice(Text) | player_twice(Text)
+pub type Conflict = manager_twice(Text) | player_twice(Text) | overdrawn(Text)
 
 pub type League {
   pub readonly owners: Map<Text, Text>,  // Each owned player's manager.
@@ -40,6 +42,7 @@ pub fn League.of(teams: [Team]) -> League {
   var owners = Map<Text, Text>(), budgets = Map<Text, Int>()
   for team in teams {
     if budgets.has(team.manager) { fail Conflict.manager_twice(team.manager) }
+    if team.budget < 0 { fail Conflict.overdrawn(team.manager) }
     budgets[team.manager] = team.budget
     for player in team.roster {
       if owners.has(player) { fail Conflict.player_twice(player) }

@@ -6,6 +6,7 @@ import ./account { account }
 import ./comparison { Comparison }
 import ./invent { invent }
 import ./overview { overview }
+import ./replay { RuleBroken }
 import ./season { Season }
 
 const default_seed = 7  // Every difference in this season is traced to one tie.
@@ -58,22 +59,25 @@ fn report(request: Replay) -> Text {
     }
   }
 
-  compared = Comparison.of(loaded) catch e {
-    fail Failure {
-      exit_code: 1,
-      message: "the old module broke a league rule in week {e.week + 1}",
-    }
-  }
-
+  compared = Comparison.of(loaded)
   if request.manager is some(name) { return account(compared, name) }
   accounts = managers.map(name => account(compared, name))
   ([overview(compared)] + accounts).join("\n")
 }
 
-fn run(command: Command) {
-  output = match command {
+fn output_of(command: Command) -> Text {
+  match command {
     :replay(request) => report(request)
     :invent(request) => invent(request.seed).to_json() + "\n"
+  }
+}
+
+fn run(command: Command) {
+  output = output_of(command) catch RuleBroken(broken) {
+    fail Failure {
+      exit_code: 1,
+      message: "the old module broke a league rule in week {broken.week + 1}",
+    }
   }
 
   io.with_stdout(add => add(output)) catch e {

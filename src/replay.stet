@@ -121,7 +121,7 @@ pub fn legacy_turn(night: Night, index: Size) -> (Int, Int, Int) {
 // Nothing is proved about Python, so this repeats its night in a Night, where the rules are proved.
 // Returns none unless each bid got the right answer at its turn, and the awards lead to the teams
 // that Python holds.
-fn audit(
+pub fn audit(
   take opening: League,
   bids: [Bid],
   positions: Map<Text, Position>,

@@ -47,6 +47,7 @@ fn Season.check(self) {
       message: match conflict {
         :manager_twice(name) => "{name} has two teams"
         :player_twice(name) => "{name} is in two roster spots"
+        :overdrawn(name) => "{name}'s budget is below zero"
       },
     }
   }

@@ -40,7 +40,7 @@ test "the opening teams have to be legal" {
 
 test "money can't be negative" {
   expect complaint(`"bid":7`, `"bid":-1`).starts_with(`"weeks[1][0].bid": `)
-  expect complaint(`"budget":100`, `"budget":-1`).starts_with(`"teams[0].budget": `)
+  expect complaint(`"budget":100`, `"budget":-1`) == "Ada's budget is below zero"
 }
 
 test "a misspelled drop isn't ignored, and nor is a player who is listed twice" {
