@@ -18,9 +18,13 @@ pub fn process(take opening: League, bids: [Bid], positions: Map<Text, Position>
   // The night ends only when a look at every bid has found none that can be met.
   claim last award_next returned none
 
+  // It does end, after at most one round for each bid and one more.
+  claim award_next.calls.size <= bids.size + 1
+
   var night = Night(opening, bids)
   var faults = List.filled_by(bids.size, index => roster_fault(night, index, positions))
   loop {
+    invariant award_next.calls.size == night.winners.size
     invariant identical(night.opening, old opening) and night.bids == bids
     invariant every rule: RosterRule {
       if rule.is_pythons() {
@@ -29,6 +33,7 @@ pub fn process(take opening: League, bids: [Bid], positions: Map<Text, Position>
       }
     }
 
+    proof no_bid_wins_twice(night)
     spec before = night
     winner = award_next(edit night, faults) else return night
     prove identical(night.stage(), before.stage().after(winner))

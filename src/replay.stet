@@ -22,6 +22,8 @@ pub fn Side.other(self) -> Side {
 pub data Week { legacy: Night, shadow: Night }
 
 pub fn Week.night(self, side: Side) -> read Night {
+  claim identical(result, if side == :legacy { @legacy } else { @shadow })
+
   match side {
     :legacy => @legacy
     :shadow => @shadow

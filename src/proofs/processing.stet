@@ -54,3 +54,9 @@ proof fn other_answers_hold(
     }
   }
 }
+
+proof fn no_bid_wins_twice(night: Night) {
+  claim night.winners.size <= night.bids.size
+
+  pigeonhole_in_range(night.winners.values(), index => index, 0, night.bids.size)
+}
