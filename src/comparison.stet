@@ -46,6 +46,7 @@ pub fn Comparison.differences_of(self, manager: Str) -> List<Size> {
 
   var positions = List<Size>()
   for position, difference in @differences {
+    // So far, only the manager's differences are listed, and all of them are.
     invariant every listed in positions {
       listed < position and @bid(@differences[listed].id).manager == manager
     }

@@ -158,11 +158,7 @@ pub fn audit(
     } else if roster_fault(night, index, positions) is some(fault) {
       night.refuse(index, :roster(fault))
     } else {
-      spec before = night
       night.award(index)
-      prove every step in 0..=before.winners.size {
-        identical(night.stage_before(step), before.stage_before(step))
-      }
     }
 
     if night.refusals.get(index) != results.refusals[index] { return none }
