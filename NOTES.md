@@ -9,6 +9,11 @@
   returns to a claim that it has refused.
 - **When does a claim "end differently"?** Here, when it wins under one processing and loses under
   the other. One that loses under both has ended the same way, even if the reasons differ.
+- **Which cause is named when either of two was enough?** Here, the earlier. If a manager opens the
+  night behind in the new league alone, a lost tie is put down to that, even if a win that night
+  would have sent them back anyway. The alternative is to count that tie as a fresh origin.
+- **Does a second look belong to the tie that made it possible?** Here it's an origin of its own,
+  even if the win that it waited for came from a tie. The alternative adds it to that tie's count.
 
 ## Rules that must always hold
 1. No player is on two rosters.

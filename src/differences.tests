@@ -55,6 +55,16 @@ test "a tie spreads through the priority order" {
   expect causes_after_tie(bids) == [:follows_in_priority(1), :follows_in_priority(1)]
 }
 
+test "where an earlier difference and tonight's win each turn a tie, the earlier one is named" {
+  // Ben opens behind Ada in the new league, and winning Dunn would have put him there anyway.
+  bids = [
+    bid("Ben", 9, "WR Dunn", "WR 1 of Ben"),
+    bid("Ada", 1, "K Eng", "K 1 of Ada"),
+    bid("Ben", 1, "K Eng", "K 1 of Ben"),
+  ]
+  expect causes_after_tie(bids) == [:follows_in_priority(1), :follows_in_priority(1)]
+}
+
 test "the cause is the difference that mattered, and not just the manager's latest" {
   found = trace([tied_week(), [bid("Ada", 1, "K Eng")], [bid("Ada", 1, "RB Bell", "RB Ames")]])
   expect found.map(difference => difference.cause)[2..] == [:follows(0), :follows(0)]
@@ -96,6 +106,11 @@ test "a second look is an origin of its own" {
     [bid("Ada", 9, "RB Ames", "K 1 of Ada"), bid("Ada", 2, "K Eng"), bid("Ben", 1, "RB Ames")],
   ])
   expect found.map(difference => difference.cause) == [:rule(:second_look(id(0, 0))), :follows(0)]
+}
+
+test "a second look is an origin even if the win that it waited for came from a tie" {
+  found = trace([tied_week() + [bid("Ben", 8, "RB Bell", "RB Ames")]])
+  expect found[0].id == id(0, 3) and found[0].cause == :rule(:second_look(id(0, 3)))
 }
 
 // Each of these bids waits for a second kicker in the new league. In the old one, the tie has put
