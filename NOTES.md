@@ -50,4 +50,8 @@
   That shows in the weekly table, and is explained only if it later settles a tie.
 - A season is refused if it has an unknown field, player or manager, an illegal opening roster, or a
   name that is blank or has a control character. Names have to match exactly.
+- A wrong winner or a false reason from the old module counts as a broken rule, even while a season
+  is being invented. So a change to its order of claims needs the same change in `legacy_turn`.
+- A lost claim is summed up as "misses" or "doesn't drop" only if that's so for the whole night.
+  Otherwise the report says "already has" or "by another claim".
 - An invented season has 8 managers, 14 weeks and budgets of $100.

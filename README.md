@@ -41,7 +41,7 @@ of preference, and bids are whole dollars. A roster holds at most 10 players: 2 
 WR, and 1 or 2 each at QB, TE and K.
 
 It exits with 0 whether or not the results differ, 1 if the old module breaks a league rule, 2 for
-a wrong option or season, and 3 if output was lost.
+a wrong option or season, 3 if output was lost, and 141 if its reader went away.
 
 ## What's proved
 
@@ -60,7 +60,8 @@ Under the new processing:
 - Every award of a night goes to the highest bid that can be met with the rosters and budgets of
   that moment. Among equal bids it goes to the manager who is ahead at that moment, and then by that
   manager's ranking. The winner moves to the back.
-- A night ends only when no claim can be met.
+- A night ends only when no claim can be met. It looks through the claims at most once for each
+  claim, and once more.
 
 And in the report:
 
@@ -70,13 +71,14 @@ And in the report:
 ### Where the proofs stop
 
 - **Nothing is proved about the Python.** Under the old processing, the rules are checked on every
-  run. Each of its awards is put through the roster checks and repeated in the proved code, and
-  together they have to lead to the teams that Python holds. If not, there's no report. That check
-  doesn't ask whether it picked the right winners, or gave true reasons for its refusals.
+  run. Each of its nights is repeated in the proved code, and its winners, its reasons for refusals
+  and the teams that it holds all have to match. If not, there's no report and no invented season.
+  That this check uses the old order, and finds the right reasons, is only tested.
 - **The rules about roster checks, and about what can be met, assume one thing:** that whether Python
   passes a roster depends only on how many players it has at each position. They then hold whatever
   its limits are.
-- **The proofs are about runs that finish.** They don't rule out a panic or an endless night.
+- **The proofs are about runs that finish.** They don't rule out a panic, a call to Python that never
+  returns, or an endless search for a cause.
 
 ## What's only tested
 
@@ -86,8 +88,10 @@ processings that has its own roster rules (src/model.tests). That covers:
 - The old module's choice of winners, and the reason that either processing gives for a refusal.
 - Each cause. The difference that a claim "follows from" is the latest one that took its player, or
   that moved the budget, roster, ownership or priority order toward its loss. Where a delayed win
-  did that, it's the difference that held that win up.
-- Each sentence of an account and of the overview, with its places, amounts and players.
+  did that, it's the difference that held that win up. A second look is named only if the wait eased
+  what stopped the claim under the old module.
+- Each sentence of an account and of the overview, with its places, amounts and players, such as
+  whom a manager misses or drops, and which win a second look waited for.
 
 These are tested in other ways:
 
