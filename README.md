@@ -60,8 +60,8 @@ Under the new processing:
 - Every award of a night goes to the highest bid that can be met with the rosters and budgets of
   that moment. Among equal bids it goes to the manager who is ahead at that moment, and then by that
   manager's ranking. The winner moves to the back.
-- A night ends only when no claim can be met. It looks through the claims at most once for each
-  claim, and once more.
+- A night ends only when no claim can be met. It takes at most one round for each claim, and one
+  more.
 
 And in the report:
 
