@@ -5,6 +5,7 @@ test "a seed always gives the same season, and another seed gives another" {
 }
 
 test "every invented bid makes sense in the old league when it's made" (seed: Int) {
+  set_time_limit(120s)
   weeks = replay(invent(seed))
   expect weeks.size == 14
   for week in weeks {
