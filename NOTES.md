@@ -1,34 +1,36 @@
 # Notes
 
 ## Open questions about the spec
-- **What does a claim's rank decide?** Here the highest bid always goes first, and rank orders a
-  manager's own equal bids. So a second choice at $20 is tried before a first choice at $10.
-  Otherwise a player could go to a lower bid while a higher one waited.
-- **How does the old module differ?** The spec doesn't say. Here it sorts the night's claims once,
-  and goes through them once. So it settles ties by the order at the start of the night, and never
-  returns to a claim that it has refused.
-- **When does a claim "end differently"?** Here, when it wins under one processing and loses under
-  the other. One that loses under both has ended the same way, even if the reasons differ.
-- **Which cause is named when either of two was enough?** Here, the earlier. If a manager opens the
-  night behind in the new league alone, a lost tie is put down to that, even if a win that night
-  would have sent them back anyway. The alternative is to count that tie as a fresh origin.
-- **Does a second look belong to the tie that made it possible?** Here it's an origin of its own,
-  even if the win that it waited for came from a tie. The alternative adds it to that tie's count.
+None.
 
 ## Rules that must always hold
+These hold in a turned league too, except for 4 and 6.
+
 1. No player is on two rosters.
 2. No budget goes below zero, and I pay only for the claims that I win.
 3. My player is dropped only if the claim that names him succeeds.
-4. The highest bid that can be met wins. Equal bids are settled by the priority order as it stands
-   at that moment.
+4. Under the new processing, the highest bid that can be met wins. Equal bids are settled by the
+   priority order as it stands at that moment.
 5. No award leaves me with a roster that the commissioner's checks refuse.
-6. My claim gets another look after every award, and the night doesn't end while it could be met.
+6. Under the new processing, my claim gets another look after every award, and the night doesn't end
+   while it could be met.
 7. My account has every claim of mine that ended differently, and no others.
 8. Each week opens with the league that the same processing left the week before.
 9. The cause that my account gives for a claim bears on it, and its places, amounts and players are
    the true ones.
+10. A turned league runs as the old module would, except within its tie. There the next turn goes to
+    the manager who is furthest ahead at that moment and has a claim of the tie left, by rank. Every
+    other tie goes by that league's order when the night began, and no claim gets a second look.
+11. Until the turned tie comes up, every award is the old module's, and every difference in the
+    report goes back to that tie.
+12. Each row of `ties` agrees with `replay --tie` for that tie, and no tie that changes a result is
+    left out of the full list.
 
 ## Other rules that a user would notice
+- The highest bid always goes first, and rank orders only a manager's own equal bids. So a second
+  choice at $20 is tried before a first choice at $10.
+- A claim "ends differently" when it wins in one league and loses in the other. One that loses in
+  both has ended the same way, even if the reasons differ.
 - Both processings get the same bids. Invented managers bid on what they see in the old league, so a
   bid may name a player who is owned, or a drop who isn't theirs, in the new one. Such a bid loses.
 - A player who is dropped can't be claimed until the next week. One who was just won can be dropped
@@ -40,6 +42,10 @@
 - Where several earlier differences contributed to one, the account names the latest. A tie that the
   new rule turned round that night counts as a fresh origin, even if earlier differences set the
   scene for it.
+- Where either of two causes was enough, the account names the earlier. If a manager opens the night
+  behind in the new league alone, a lost tie is put down to that, even if a win that night would have
+  sent them back anyway.
+- A second look is an origin of its own, even if the win that it waited for came from a tie.
 - A second look is an origin only if the wins that the claim waited through would lift the old
   module's refusal. Otherwise the account names the difference behind that refusal.
 - A tie is given as the cause only if the two bids were taken in opposite orders. If an equal bid
@@ -55,3 +61,10 @@
 - A lost claim is summed up as "misses" or "doesn't drop" only if that's so for the whole night.
   Otherwise the report says "already has" or "by another claim".
 - An invented season has 8 managers, 14 weeks and budgets of $100.
+- A tie is made by the bids alone, so it counts even if none of its claims can be met.
+- WEEK and AMOUNT in `--tie` are plain digits, with no sign, space or `$`. Leading zeros are allowed.
+- An origin is a pair of bids that changed places. So one turned tie can have several "What came of"
+  sections, each for two of its claims.
+- Whether a claim is stale goes by the rosters when its night began, and not by the reason that its
+  account gives. So it's stale if its drop was still to be won that night, and not if he had been
+  dropped that night.
