@@ -1,8 +1,9 @@
 // Finds the bids that ended differently, and traces each to the change of rule that it began with.
 import ./commissioner { Position, Refusal }
 import ./league { Bid }
-import ./replay { Side, Week, legacy_turn }
+import ./replay { Side, Week }
 import ./season { Season }
+import ./single_pass { legacy_turn }
 
 // One of a season's bids. Both numbers count from 0.
 pub data BidId { week: Size, index: Size }

@@ -3,8 +3,9 @@ import ./commissioner { OldLeague, Position, Results }
 import ./league { Bid, League, Team }
 import ./night { Night }
 import ./processing
-import ./roster_check { RosterRule, roster_fault }
+import ./roster_check { RosterRule }
 import ./season { Season }
+import ./single_pass
 
 // `legacy` is the old Python module, and `shadow` is the new processing.
 pub table Side | label: Str {
@@ -50,17 +51,21 @@ pub fn Week.tie_order(self, side: Side, winner: Size) -> List<Text> {
 // In this week, counted from 0, the old module broke a rule that both processings have to keep.
 pub data RuleBroken { week: Size }
 
-// Under one processing, each week has that week's bids. The first opens with the season's teams,
-// and each other with the league that the week before it left.
-pub spec fn is_carried_over(season: Season, weeks: [Week], side: Side) -> Bool {
-  weeks.size <= season.weeks.size and every number, week in weeks {
-    week.night(side).bids == season.weeks[number]
+// Each night has its week's bids. The first opens with the season's teams, and each other with the
+// league that the night before it left.
+pub spec fn are_consecutive(season: Season, nights: [Night]) -> Bool {
+  nights.size <= season.weeks.size and every number, night in nights {
+    night.bids == season.weeks[number]
       and if number == 0 {
-        week.night(side).opening.consists_of(season.teams)
+        night.opening.consists_of(season.teams)
       } else {
-        identical(week.night(side).opening, weeks[number - 1].night(side).league)
+        identical(night.opening, nights[number - 1].league)
       }
   }
+}
+
+pub spec fn is_carried_over(season: Season, weeks: [Week], side: Side) -> Bool {
+  are_consecutive(season, weeks.map(week => week.night(side)))
 }
 
 pub spec fn is_replay(season: Season, weeks: [Week]) -> Bool {
@@ -87,37 +92,48 @@ pub fn replay(season: Season) -> List<Week> {
     }
   }
 
-  var old_league = OldLeague.open(season.players, season.teams)
-  var legacy_league = season.opening(), shadow_league = season.opening()
+  nights = legacy_nights(season)
   var weeks = List<Week>()
-  for week, bids in season.weeks {
+  for week, legacy in nights {
     invariant weeks.size == week
       and is_carried_over(season, weeks, :legacy)
       and is_carried_over(season, weeks, :shadow)
 
-    invariant if weeks.last() is some(previous) {
-      identical(legacy_league, previous.legacy.league)
-        and identical(shadow_league, previous.shadow.league)
-    } else {
-      legacy_league.consists_of(season.teams) and shadow_league.consists_of(season.teams)
-    }
-
-    results = old_league.process(bids)
-    legacy = audit(legacy_league, bids, season.players, results, old_league.teams())
-      else fail RuleBroken { week }
-    shadow = processing.process(shadow_league, bids, season.players)
-    legacy_league = legacy.league
-    shadow_league = shadow.league
+    opening = weeks.last()?.shadow.league else season.opening()
+    shadow = processing.process(opening, legacy.bids, season.players)
     weeks.push(Week { legacy, shadow })
   }
 
   weeks
 }
 
-// Sorts a night's bids into the order in which the old module takes them.
-pub fn legacy_turn(night: Night, index: Size) -> (Int, Int, Int) {
-  bid = night.bids[index]
-  (-bid.amount, night.opening.place(bid.manager), index)
+// Runs the season through the old module, and checks each of its nights.
+pub fn legacy_nights(season: Season) -> List<Night> {
+  claim if succeeds {
+    result.size == season.weeks.size and are_consecutive(season, result)
+  }
+
+  claim if succeeds {
+    every rule: RosterRule {
+      if rule.is_pythons() {
+        every night in result { rule.passes_awards(night, season.players) }
+      }
+    }
+  }
+
+  var old_league = OldLeague.open(season.players, season.teams)
+  var nights = List<Night>()
+  for week, bids in season.weeks {
+    invariant nights.size == week and are_consecutive(season, nights)
+
+    opening = nights.last()?.league else season.opening()
+    results = old_league.process(bids)
+    night = audit(opening, bids, season.players, results, old_league.teams())
+      else fail RuleBroken { week }
+    nights.push(night)
+  }
+
+  nights
 }
 
 // Nothing is proved about Python, so this repeats its night in a Night, where the rules are proved.
@@ -144,24 +160,9 @@ pub fn audit(
 
   if results.refusals.size != bids.size { return none }
 
-  var night = Night(opening, bids)
-  queue =
-    List.filled_by(bids.size, index => Size(index)).sorted_by(index => legacy_turn(night, index))
-  for index in queue {
-    // Each award is checked as it's made, since a later one could mend the roster.
-    invariant every rule: RosterRule {
-      if rule.is_pythons() { rule.passes_awards(night, positions) }
-    }
-
-    if night.obstacle(index) is some(obstacle) {
-      night.refuse(index, obstacle)
-    } else if roster_fault(night, index, positions) is some(fault) {
-      night.refuse(index, :roster(fault))
-    } else {
-      night.award(index)
-    }
-
-    if night.refusals.get(index) != results.refusals[index] { return none }
+  night = single_pass.in_old_order(opening, bids, positions)
+  for index, refusal in results.refusals {
+    if night.refusals.get(index) != refusal { return none }
   }
 
   if night.awards() != results.awards { return none }
