@@ -1,10 +1,11 @@
-// A slow model of both processings, which shares no code with either. It has its own roster rules,
-// looks at one bid at a time, and keeps the teams as they stood at each look.
+// A slow model of both processings and of a turned league, which shares no code with them. It has
+// its own roster rules, looks at one bid at a time, and keeps the teams as they stood at each look.
 import ./commissioner { Position, Refusal, RosterFault }
 import ./differences { BidId }
 import ./league { Bid, Team }
 import ./replay { Side }
 import ./season { Season }
+import ./tie { TieId }
 
 // One look at a bid, which won if it has no refusal. Teams are always in priority order.
 pub data Turn { index: Size, refusal: Refusal?, before: List<Team>, after: List<Team> }
@@ -49,10 +50,28 @@ pub fn model_fault(roster: [Position]) -> RosterFault? {
   none
 }
 
-pub data Model { season: Season, legacy: List<ModelNight>, shadow: List<ModelNight> }
+// If a tie is turned, `shadow` is the turned league.
+pub data Model {
+  season: Season,
+  turned: TieId?,
+  legacy: List<ModelNight>,
+  shadow: List<ModelNight>,
+}
 
-pub fn Model.of(take season: Season) -> Model {
-  Model { legacy: model_season(season, :legacy), shadow: model_season(season, :shadow), season }
+pub fn Model.of(take season: Season, turned: TieId? = none) -> Model {
+  shadow = model_season(season, if turned is none { :shadow } else { :legacy }, turned)
+  Model { legacy: model_season(season, :legacy), shadow, turned, season }
+}
+
+pub fn model_ties(season: Season) -> List<TieId> {
+  var ties = List<TieId>()
+  for week, bids in season.weeks {
+    for amount, equal_bids in bids.group_by(bid => bid.amount) {
+      if Set.of(equal_bids.map(bid => bid.manager)).size >= 2 { ties.push(TieId { week, amount }) }
+    }
+  }
+
+  ties
 }
 
 pub fn Model.night(self, side: Side, week: Size) -> read ModelNight {
@@ -83,11 +102,12 @@ pub fn Model.ids(self) -> List<BidId> {
 // The bids that won under just one processing, in that order too.
 pub fn Model.changed(self) -> List<BidId> { @ids().filter(id => @winners(id).size == 1) }
 
-pub fn model_season(season: Season, side: Side) -> List<ModelNight> {
+pub fn model_season(season: Season, side: Side, turned: TieId? = none) -> List<ModelNight> {
   var nights = List<ModelNight>()
-  for bids in season.weeks {
+  for week, bids in season.weeks {
     opening = nights.last()?.closing else season.teams
-    night = model_night(side, opening, bids, season.players)
+    turned_amount: Int? = if turned is some(tie) and tie.week == week { tie.amount } else { none }
+    night = model_night(side, opening, bids, season.players, turned_amount)
     nights.push(night)
   }
 
@@ -99,14 +119,20 @@ pub fn model_night(
   opening: [Team],
   bids: [Bid],
   positions: Map<Text, Position>,
+  turned_amount: Int? = none,
 ) -> ModelNight {
   var night = ModelNight { opening, turns: [], closing: opening }
   indexes = List.filled_by(bids.size, index => Size(index))
   var waiting = copy indexes
   loop {
     order = if side is :legacy { night.opening } else { night.closing }
-    index = waiting.min_by(at => (-bids[at].amount, place_in(order, bids[at].manager), at))
+    var index = waiting.min_by(at => (-bids[at].amount, place_in(order, bids[at].manager), at))
       else return night
+    if bids[index].amount == turned_amount {
+      left = waiting.filter(at => bids[at].amount == turned_amount)
+      index = night.closing.flat_map(team => left.filter(at => bids[at].manager == team.manager))[0]
+    }
+
     waiting.retain(other => other != index)
 
     before = night.closing

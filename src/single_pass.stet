@@ -1,6 +1,6 @@
 // A night as the old module runs it: each bid gets one turn, and a refusal is final.
 import ./commissioner { Position }
-import ./league { Bid, League }
+import ./league { Bid, Dollars, League }
 import ./night { Night }
 import ./roster_check { RosterRule, roster_fault }
 
@@ -24,18 +24,47 @@ pub fn in_old_order(take opening: League, bids: [Bid], positions: Map<Text, Posi
   }
 
   var night = Night(opening, bids)
-  for index in legacy_queue(night) {
-    // Each award is checked as it's made, since a later one could mend the roster.
-    invariant every rule: RosterRule {
-      if rule.is_pythons() { rule.passes_awards(night, positions) }
-    }
-
-    take_turn(edit night, index, positions)
-  }
-
+  take_turns(edit night, legacy_queue(night), positions)
   night
 }
 
+// The tie at this amount goes by the order as it stands at each turn, and the others as above.
+pub fn with_tie_turned(
+  take opening: League,
+  bids: [Bid],
+  amount: Dollars,
+  positions: Map<Text, Position>,
+) -> Night {
+  claim identical(result.opening, old opening) and result.bids == bids
+  claim every rule: RosterRule {
+    if rule.is_pythons() { rule.passes_awards(result, positions) }
+  }
+
+  var night = Night(opening, bids)
+  queue = legacy_queue(night)
+  take_turns(edit night, queue.filter(index => bids[index].amount > amount), positions)
+  take_live_turns(edit night, queue.filter(index => bids[index].amount == amount), positions)
+  take_turns(edit night, queue.filter(index => bids[index].amount < amount), positions)
+  night
+}
+
+fn take_turns(edit night: Night, queue: [Size], positions: Map<Text, Position>) {
+  for index in queue { take_turn(edit night, index, positions) }
+}
+
+// A manager whose bid is refused stays ahead, and so has the next turn too.
+fn take_live_turns(edit night: Night, take tied: List<Size>, positions: Map<Text, Position>) {
+  while furthest_ahead(night, tied) is some(next) {
+    take_turn(edit night, tied.remove(next), positions)
+  }
+}
+
+// The position in `tied` of the best ranked bid of the manager who is now furthest ahead.
+fn furthest_ahead(night: Night, tied: [Size]) -> Int? {
+  tied.find_min_by(index => (night.league.place(night.bids[index].manager), index))
+}
+
+// Each award is checked as it's made, since a later one could mend the roster.
 fn take_turn(edit night: Night, index: Size, positions: Map<Text, Position>) {
   if night.obstacle(index) is some(obstacle) {
     night.refuse(index, obstacle)

@@ -1,0 +1,32 @@
+// The turned league, which runs a season as the old module would, except within one tie.
+import ./night { Night }
+import ./replay { Week, are_consecutive, is_carried_over, is_replay }
+import ./season { Season }
+import ./single_pass
+import ./tie { TieId }
+
+// Pairs each of the old module's nights with the turned league's.
+pub fn replay_turned(season: Season, legacy_nights: [Night], tie: TieId) -> List<Week> {
+  proved require legacy_nights.size == season.weeks.size and are_consecutive(season, legacy_nights)
+
+  claim is_replay(season, result)
+
+  var weeks = List<Week>()
+  for week, legacy in legacy_nights {
+    invariant weeks.size == week
+      and is_carried_over(season, weeks, :legacy)
+      and is_carried_over(season, weeks, :shadow)
+
+    shadow = if week < tie.week {
+      legacy
+    } else if week == tie.week {
+      single_pass.with_tie_turned(legacy.opening, legacy.bids, tie.amount, season.players)
+    } else {
+      single_pass.in_old_order(weeks[week - 1].shadow.league, legacy.bids, season.players)
+    }
+
+    weeks.push(Week { legacy, shadow })
+  }
+
+  weeks
+}
