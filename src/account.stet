@@ -16,7 +16,8 @@ pub fn account(comparison: Comparison, manager: Str) -> Text {
   }
 
   entries = comparison.differences_of(manager).map(position => entry(comparison, position))
-  title = heading("Account for {manager}")
+  scope = if comparison.turned_tie is some(tie) { ", with only tie {tie} turned" } else { "" }
+  title = heading("Account for {manager}{scope}")
   if entries.is_empty() { return title + "Every claim of yours ended the same way.\n" }
 
   title
@@ -83,10 +84,11 @@ fn how_taken(comparison: Comparison, id: BidId, side: Side, winner: Size) -> Tex
     return "{winning.manager} outbid you, with ${winning.amount}."
   }
 
-  order = comparison.weeks[id.week].tie_order(side, winner)
-  moment = match side {
-    :legacy => "when the night began"
-    :shadow => "at that moment"
+  night = comparison.weeks[id.week].night(side)
+  (moment, order) = if comparison.has_live_order(id, side) {
+    ("at that moment", night.priority_before(winner))
+  } else {
+    ("when the night began", copy night.opening.priority)
   }
 
   "{winning.manager} bid the same, and {moment} was number {number_in(order, winning.manager)} in "

@@ -1,20 +1,36 @@
 // Checks that the cause given for each difference bears on it, going by the teams that the model
 // held at each turn.
 import ./commissioner { Refusal }
-import ./differences { BidId, Difference, Tie, find }
+import ./comparison { Comparison }
+import ./differences { BidId, Difference, Tie }
 import ./helpers { drawn_seasons }
 import ./league { Bid, Team }
-import ./model { Model, owner_in, place_in, team_in }
-import ./replay { Side, replay }
-import ./season { Season }
+import ./model { Model, model_ties, owner_in, place_in, team_in }
+import ./replay { Side }
 
 test "each difference is put down to what really brought it about" (seed: u64) {
-  for season in drawn_seasons(seed) { check_causes(season) }
+  for season in drawn_seasons(seed) { check_causes(Comparison.of(season)) }
 }
 
-fn check_causes(season: Season) {
-  model = Model.of(season)
-  found = find(season, replay(season))
+test "every difference in a turned league goes back to its tie" (seed: u64) {
+  set_time_limit(120s)
+  for season in drawn_seasons(seed) {
+    for tie in model_ties(season) {
+      compared = Comparison.of_tie(season, tie)
+      check_causes(compared)
+      for difference in compared.differences {
+        expect difference.origin is :tie_break(pair)
+          and [pair.legacy_first, pair.shadow_first].all(
+            id => id.week == tie.week and compared.bid(id).amount == tie.amount
+          )
+      }
+    }
+  }
+}
+
+fn check_causes(compared: Comparison) {
+  model = Model.of(compared.season, compared.turned_tie)
+  found = compared.differences
   expect found.map(difference => difference.id) == model.changed()
 
   for difference in found {

@@ -1,12 +1,15 @@
 // A replayed season with its differences, and the wording that the reports share.
 import ./differences { BidId, Difference, Origin, are_differences }
 import ./league { Bid, League }
-import ./replay { Side, Week, is_replay }
+import ./replay { Side, Week, is_replay, legacy_nights }
 import ./roster_check { RosterRule }
 import ./season { Season }
+import ./tie { TieId }
+import ./turned { replay_turned }
 
 pub type Comparison {
   pub readonly season: Season,
+  pub readonly turned_tie: TieId?,  // If there's one, its league stands in for the new processing.
   pub readonly weeks: List<Week>,
   pub readonly differences: List<Difference>,
 }
@@ -25,10 +28,25 @@ pub fn Comparison.of(take season: Season) -> Comparison {
 
   weeks = replay.replay(season)
   found = differences.find(season, weeks)
-  Comparison { season, weeks, differences: found }
+  Comparison { season, turned_tie: none, weeks, differences: found }
+}
+
+pub fn Comparison.of_tie(take season: Season, tie: TieId) -> Comparison {
+  claim if succeeds { identical(result.season, old season) }
+
+  weeks = replay_turned(season, legacy_nights(season), tie)
+  found = differences.find(season, weeks)
+  Comparison { season, turned_tie: tie, weeks, differences: found }
 }
 
 pub fn Comparison.bid(self, id: BidId) -> read Bid { @season.weeks[id.week][id.index] }
+
+// Whether this bid and its equals went by the priority order of the moment, and not the night's
+// opening one.
+pub fn Comparison.has_live_order(self, id: BidId, side: Side) -> Bool {
+  if side is :legacy { return false }
+  @turned_tie is none or @turned_tie == TieId { week: id.week, amount: @bid(id).amount }
+}
 
 // The positions of one manager's differences.
 pub fn Comparison.differences_of(self, manager: Str) -> List<Size> {

@@ -8,6 +8,7 @@ import ./invent { invent }
 import ./overview { overview }
 import ./replay { RuleBroken }
 import ./season { Season }
+import ./tie { TieId, ties_in }
 
 const default_seed = 7  // Every difference in this season is traced to one tie.
 
@@ -22,6 +23,7 @@ data Replay {
   file: cli.FileOrDash?,  // a season in JSON, or - for standard input; by default, an invented one
   seed: Int?,             // which season to invent
   manager: Text?,         // print only this manager's account
+  tie: cli.AnyText?,      // turn only this tie, such as 2:10 for week 2's bids of $10
 } where file is none or seed is none, "give FILE or --seed, but not both"
 
 data Invent {
@@ -31,7 +33,7 @@ data Invent {
 Options is cli.Cli { command as "COMMAND" }
 
 Replay is cli.Cli {
-  file as "FILE", seed as "--seed N", manager as "--manager NAME"
+  file as "FILE", seed as "--seed N", manager as "--manager NAME", tie as "--tie WEEK:AMOUNT"
 }
 
 Invent is cli.Cli { seed as "--seed N" }
@@ -49,6 +51,18 @@ fn load(request: Replay) -> Season {
   }
 }
 
+// The value of --tie is read here and not by cli, whose messages would leave it out.
+fn compare(take season: Season, tie_option: cli.AnyText?) -> Comparison {
+  value = tie_option?.text() else return Comparison.of(season)
+  tie = TieId.parse(value)
+    else fail Failure { exit_code: 2, message: "--tie takes WEEK:AMOUNT, and not \"{value}\"" }
+  if not ties_in(season.weeks).has(tie) {
+    fail Failure { exit_code: 2, message: "{value} isn't one of the season's ties" }
+  }
+
+  Comparison.of_tie(season, tie)
+}
+
 fn report(request: Replay) -> Text {
   loaded = load(request)
   managers = loaded.teams.map(team => team.manager).sorted()
@@ -59,7 +73,7 @@ fn report(request: Replay) -> Text {
     }
   }
 
-  compared = Comparison.of(loaded)
+  compared = compare(loaded, request.tie)
   if request.manager is some(name) { return account(compared, name) }
   accounts = managers.map(name => account(compared, name))
   ([overview(compared)] + accounts).join("\n")

@@ -1,10 +1,12 @@
 // These tests run the real main on a simulated machine.
 import server/scenarios { CommandResult, run_command, start_command }
 import ./commissioner { OldLeague, Refusal, Results }
-import ./league { Team }
+import ./helpers { bid }
+import ./league { Bid, Team }
 
 const example: [u8] = embed "../examples/three-weeks.json"
 const example_report: [u8] = embed "../examples/three-weeks.txt"
+const turned_report: [u8] = embed "../examples/three-weeks-turned.txt"
 
 fn with_tool(scene: fn()) {
   scenarios.run(main, autostart: false, files: [("season.json", example)], scene)
@@ -56,6 +58,92 @@ test "--manager prints that account alone" with scenarios {
   })
 }
 
+// A season's file, with the example's players and teams.
+fn season_with(take weeks: List<List<Bid>>) -> Text {
+  season = Season.read(example)
+  Season(season.players, season.teams, weeks).to_json()
+}
+
+fn three_ties() -> Text {
+  season_with([
+    [
+      bid("Ada", 20, "Quarry", "Anvil"),
+      bid("Ada", 10, "Nettles", "Acre"),
+      bid("Ben", 10, "Nettles", "Bale"),
+      bid("Ben", 5, "Thistle", "Bolt"),
+      bid("Cleo", 5, "Thistle", "Cleat"),
+    ],
+    [bid("Ada", 15, "Oxbow", "Nettles")],
+    [
+      bid("Ada", 7, "Vetch", "Auger"),
+      bid("Ben", 7, "Vetch", "Byre"),
+      bid("Cleo", 9, "Yarrow", "Crane"),
+    ],
+  ])
+}
+
+fn prints(lines: Str) -> CommandResult { CommandResult { stdout: "{lines}\n" } }
+
+test "turning the example's tie leaves out its second look" with scenarios {
+  with_tool(() => {
+    expect run_command("replay season.json --tie 1:10")
+      == CommandResult { stdout: turned_report.utf8_lossy() }
+  })
+}
+
+test "a loss outside the turned tie has the places when its night began" with scenarios {
+  with_tool(() => {
+    expect run_command("replay - --tie 1:10 --manager Ben", input: three_ties()) == prints("""
+      Account for Ben, with only tie 1:10 turned
+      ------------------------------------------
+      2 claims of yours ended differently. At the end of the season:
+        old: You have $88 left, and only here do you have Bale, Vetch.
+        new: You have $85 left, and only here do you have Byre, Nettles.
+
+      #2 Week 1, choice 1: $10 for Nettles (RB), dropping Bale
+        old: Lost. Ada bid the same, and when the night began was number 1 in the priority
+             order. You were number 2.
+        new: Won.
+        why: In week 1, Ada and Ben both bid $10 for Nettles. Ada began the night ahead, which
+             is all that the old module looks at. But Ada had since won Quarry and gone to the
+             back, so the new processing put Ben first.
+
+      #4 Week 3, choice 1: $7 for Vetch (K), dropping Byre
+        old: Won.
+        new: Lost. Ada bid the same, and when the night began was number 2 in the priority
+             order. You were number 3.
+        why: The priority order differed because of #3 (in week 2, Ada misses Oxbow and
+             doesn't drop Nettles). That goes back to the week 1 tie between Ada and Ben.
+      """)
+  })
+}
+
+test "a tie that changes nothing still gets its report" with scenarios {
+  with_tool(() => {
+    expect run_command("replay - --tie 1:5", input: three_ties()).stdout
+      .contains("Turning only tie 1:5 changes the result of 0 claims.")
+    expect run_command("replay - --tie 1:5 --manager Cleo", input: three_ties()) == prints("""
+      Account for Cleo, with only tie 1:5 turned
+      ------------------------------------------
+      Every claim of yours ended the same way.
+      """)
+  })
+}
+
+test "a value of --tie that is malformed or names no tie is repeated" with scenarios {
+  with_tool(() => {
+    for value in ["1:20", "1:11", "4:10", "01:020"] {
+      expect run_command("replay season.json --tie {value}")
+        == refused("{value} isn't one of the season's ties")
+    }
+
+    for value in ["10", "0:10", "-1:10", "-x", "1:10:2", "1:99999999999999999999"] {
+      expect run_command("replay season.json --tie {value}")
+        == refused("--tie takes WEEK:AMOUNT, and not \"{value}\"")
+    }
+  })
+}
+
 test "a season that can't be used is refused, with the reason" with scenarios {
   with_tool(() => {
     expect run_command("replay x") == refused(`"x": no such file or folder`)
@@ -82,8 +170,8 @@ test "a budget below zero in the old module is a broken rule, and not a crash" w
 }
 
 test "every command that runs the old module stops at a wrong answer" with scenarios {
-  command = each("replay season.json", "replay", "invent")
-  season = if command == "replay season.json" { Season.read(example) } else { invent(default_seed) }
+  command = each("replay season.json", "replay season.json --tie 1:10", "replay", "invent")
+  season = if command.contains("season.json") { Season.read(example) } else { invent(default_seed) }
   amount = each(Int.max_value(), 0, -1, Int.min_value())
   wrong_answer = each(0..3)
   with_tool(() => {

@@ -13,10 +13,16 @@ pub fn overview(comparison: Comparison) -> Text {
     season.weeks.sum(bids => bids.size).with_noun("claim"),
   ]
 
+  change = if comparison.turned_tie is some(tie) {
+    "Turning only tie {tie}"
+  } else {
+    "The new processing"
+  }
+
   var sections: List<Text> = [
     heading("Waiver night replayed")
       + "{counts.join(", ")}.\n"
-      + "The new processing changes the result of {comparison.differences.size.with_noun("claim")}.\n",
+      + "{change} changes the result of {comparison.differences.size.with_noun("claim")}.\n",
     heading("How far apart the two leagues are after each week") + drift_table(comparison),
   ]
 

@@ -7,7 +7,7 @@ import ./roster_check { RosterRule }
 import ./season { Season }
 import ./single_pass
 
-// `legacy` is the old Python module, and `shadow` is the new processing.
+// `legacy` is the old Python module, and `shadow` is the new processing or a turned league.
 pub table Side | label: Str {
   legacy       | "old"
   shadow       | "new"
@@ -38,14 +38,6 @@ pub spec fn Week.wins(self, side: Side, index: Int) -> Bool {
 // The bid won under one processing, and lost under the other.
 pub spec fn Week.ends_differently(self, index: Int) -> Bool {
   @wins(:legacy, index) != @wins(:shadow, index)
-}
-
-// The priority order that one processing went by as it awarded this bid.
-pub fn Week.tie_order(self, side: Side, winner: Size) -> List<Text> {
-  match side {
-    :legacy => @legacy.opening.priority
-    :shadow => @shadow.priority_before(winner)
-  }
 }
 
 // In this week, counted from 0, the old module broke a rule that both processings have to keep.

@@ -4,16 +4,24 @@ import ./account { account }
 import ./comparison { Comparison }
 import ./differences { BidId, Difference, Origin }
 import ./helpers { drawn_seasons }
-import ./model { Model, owner_in, place_in, team_in, team_refusal }
+import ./model { Model, model_ties, owner_in, place_in, team_in, team_refusal }
 import ./overview { overview }
 import ./replay { Side }
 
 fn one_line(text: Str) -> Text { text.words().list().join(" ") }
 
+// Each drawn season under the new processing, and with each of its ties turned.
+fn drawn_comparisons(seed: u64) -> List<Comparison> {
+  drawn_seasons(seed).flat_map(season => {
+    [Comparison.of(season)] + model_ties(season).map(tie => Comparison.of_tie(season, tie))
+  })
+}
+
 test "every place, amount and player in an account is the true one" (seed: u64) {
-  for season in drawn_seasons(seed) {
-    model = Model.of(season)
-    compared = Comparison.of(season)
+  set_time_limit(120s)
+  for compared in drawn_comparisons(seed) {
+    season = compared.season
+    model = Model.of(season, compared.turned_tie)
     for team in season.teams {
       (_, some(below_heading)) =
         account(compared, team.manager).cut_text("-\n") else panic("it has a heading")
@@ -87,6 +95,8 @@ fn true_loss(model: Model, side: Side, id: BidId, winner: Size) -> Text {
   night = model.night(side, id.week)
   (moment, order) = match side {
     :legacy => ("when the night began", night.opening)
+    :shadow if model.turned is some(tie) and (tie.week != id.week or tie.amount != bid.amount) =>
+      ("when the night began", night.opening)
     :shadow => ("at that moment", night.turns[night.time_of_win(winner)].before)
   }
 
@@ -192,9 +202,9 @@ fn last_player_won(model: Model, manager: Str, before_award: BidId) -> Text {
 }
 
 test "what a headline says of a player is what became of him in the new league" (seed: u64) {
-  for season in drawn_seasons(seed) {
-    model = Model.of(season)
-    compared = Comparison.of(season)
+  set_time_limit(120s)
+  for compared in drawn_comparisons(seed) {
+    model = Model.of(compared.season, compared.turned_tie)
     for difference in compared.differences {
       bid = model.bid(difference.id)
       fate = fate_of(model, difference.id)
@@ -226,14 +236,20 @@ fn fate_of(model: Model, id: BidId) -> Fate {
 }
 
 test "every number and link in the overview is the true one" (seed: u64) {
-  for season in drawn_seasons(seed) {
-    model = Model.of(season)
-    compared = Comparison.of(season)
+  set_time_limit(120s)
+  for compared in drawn_comparisons(seed) {
+    season = compared.season
+    model = Model.of(season, compared.turned_tie)
     var origins = List<Origin>()
     for difference in compared.differences { origins.push_unique(difference.origin) }
 
+    change = match model.turned {
+      some(tie) => "Turning only tie {tie.week + 1}:{tie.amount}"
+      none => "The new processing"
+    }
+
     expected = "Waiver night replayed 3 managers, {season.weeks.size} weeks, "
-      + "{model.ids().size.with_noun("claim")}. The new processing changes the result of "
+      + "{model.ids().size.with_noun("claim")}. {change} changes the result of "
       + "{model.changed().size.with_noun("claim")}. How far apart the two leagues are after each "
       + "week Week Claims Changed Players elsewhere Budgets off Priority order "
       + List.filled_by(season.weeks.size, week => true_drift(model, week)).join(" ")
