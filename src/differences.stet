@@ -59,7 +59,7 @@ pub fn find(season: Season, weeks: [Week]) -> List<Difference> {
   tracer.found
 }
 
-fn changed_bids(week: Week) -> List<Size> {
+pub fn changed_bids(week: Week) -> List<Size> {
   claim every index in 0..week.legacy.bids.size {
     result.has(index) == week.ends_differently(index)
   }

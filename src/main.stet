@@ -6,6 +6,7 @@ import ./account { account }
 import ./comparison { Comparison }
 import ./invent { invent }
 import ./overview { overview }
+import ./ranking { ranking }
 import ./replay { RuleBroken }
 import ./season { Season }
 import ./tie { TieId, ties_in }
@@ -17,6 +18,7 @@ data Options { command: Command }
 
 type Command =
   | replay(Replay)  // report the claims that end differently
+  | ties(Ties)      // turn each tie alone, and rank those that change a claim
   | invent(Invent)  // print an invented season as JSON
 
 data Replay {
@@ -24,6 +26,12 @@ data Replay {
   seed: Int?,             // which season to invent
   manager: Text?,         // print only this manager's account
   tie: cli.AnyText?,      // turn only this tie, such as 2:10 for week 2's bids of $10
+} where file is none or seed is none, "give FILE or --seed, but not both"
+
+data Ties {
+  file: cli.FileOrDash?,  // a season in JSON, or - for standard input; by default, an invented one
+  seed: Int?,             // which season to invent
+  manager: Text?,         // list only the ties that change a claim of this manager's
 } where file is none or seed is none, "give FILE or --seed, but not both"
 
 data Invent {
@@ -36,18 +44,34 @@ Replay is cli.Cli {
   file as "FILE", seed as "--seed N", manager as "--manager NAME", tie as "--tie WEEK:AMOUNT"
 }
 
+Ties is cli.Cli {
+  file as "FILE", seed as "--seed N", manager as "--manager NAME"
+}
+
 Invent is cli.Cli { seed as "--seed N" }
 
 data Failure { exit_code: u8, message: Text }
 
-fn load(request: Replay) -> Season {
-  file = request.file else return invent(request.seed else default_seed)
+fn load(file_option: cli.FileOrDash?, seed: Int?) -> Season {
+  file = file_option else return invent(seed else default_seed)
   source = io.reader_or_stdin(file.path()).read_all() catch e {
     fail Failure { exit_code: 2, message: "{e}" }
   }
 
   Season.read(source) catch e {
     fail Failure { exit_code: 2, message: "the season is invalid: {e.message}" }
+  }
+}
+
+fn managers_of(season: Season) -> List<Text> { season.teams.map(team => team.manager).sorted() }
+
+fn check_manager(season: Season, manager: Text?) {
+  managers = managers_of(season)
+  if manager is some(name) and not managers.has(name) {
+    fail Failure {
+      exit_code: 2,
+      message: "{name} isn't one of the managers: {managers.join(", ")}",
+    }
   }
 }
 
@@ -64,24 +88,24 @@ fn compare(take season: Season, tie_option: cli.AnyText?) -> Comparison {
 }
 
 fn report(request: Replay) -> Text {
-  loaded = load(request)
-  managers = loaded.teams.map(team => team.manager).sorted()
-  if request.manager is some(name) and not managers.has(name) {
-    fail Failure {
-      exit_code: 2,
-      message: "{name} isn't one of the managers: {managers.join(", ")}",
-    }
-  }
-
+  loaded = load(request.file, request.seed)
+  check_manager(loaded, request.manager)
   compared = compare(loaded, request.tie)
   if request.manager is some(name) { return account(compared, name) }
-  accounts = managers.map(name => account(compared, name))
+  accounts = managers_of(compared.season).map(name => account(compared, name))
   ([overview(compared)] + accounts).join("\n")
+}
+
+fn rank_ties(request: Ties) -> Text {
+  loaded = load(request.file, request.seed)
+  check_manager(loaded, request.manager)
+  ranking(loaded, request.manager)
 }
 
 fn output_of(command: Command) -> Text {
   match command {
     :replay(request) => report(request)
+    :ties(request) => rank_ties(request)
     :invent(request) => invent(request.seed).to_json() + "\n"
   }
 }

@@ -144,12 +144,80 @@ test "a value of --tie that is malformed or names no tie is repeated" with scena
   })
 }
 
-test "a season that can't be used is refused, with the reason" with scenarios {
+test "a tie for different players is listed if it settles a later one" with scenarios {
+  season = season_with([
+    [
+      bid("Ada", 20, "Quarry", "Anvil"),
+      bid("Ada", 10, "Nettles", "Acre"),
+      bid("Ben", 10, "Oxbow", "Bale"),
+      bid("Cleo", 10, "Yarrow", "Croft"),
+      bid("Cleo", 10, "Vetch"),
+    ],
+    [bid("Ada", 3, "Thistle", "Arden"), bid("Ben", 3, "Thistle", "Bolt")],
+  ])
+
   with_tool(() => {
-    expect run_command("replay x") == refused(`"x": no such file or folder`)
-    expect run_command("replay season.json --manager Zed")
+    expect run_command("ties -", input: season) == prints("""
+      What each tie changes alone
+      ---------------------------
+      Listed: 1 of 2.
+
+       Tie  Changed  Stale  Managers  First week  Players elsewhere  Budgets off
+      1:10        2      0         2           2                  3            2
+      """)
+  })
+}
+
+test "the ties that change most come first" with scenarios {
+  with_tool(() => {
+    expect run_command("ties --seed 1") == prints("""
+      What each tie changes alone
+      ---------------------------
+      Listed: 4 of 49.
+
+       Tie  Changed  Stale  Managers  First week  Players elsewhere  Budgets off
+       1:0       19      9         7           1                 13            4
+      1:10       14      6         6           1                 11            4
+       7:0       12      4         6           7                 11            3
+      4:10        4      1         2           4                  4            1
+      """)
+    expect run_command("replay --seed 1 --tie 7:0").stdout
+      .contains("Turning only tie 7:0 changes the result of 12 claims.")
+  })
+}
+
+test "one manager's ties keep the whole league's figures" with scenarios {
+  with_tool(() => {
+    expect run_command("ties --seed 4 --manager Ada") == prints("""
+      What each tie changes alone
+      ---------------------------
+      Listed: 1 of 43.
+
+      Tie  Changed  Stale  Managers  First week  Players elsewhere  Budgets off
+      2:0        4      1         2           2                  2            0
+      """)
+  })
+}
+
+test "with no ties to list, there's no table" with scenarios {
+  with_tool(() => {
+    expect run_command("ties - --manager Cleo", input: three_ties()) == prints("""
+      What each tie changes alone
+      ---------------------------
+      Listed: 0 of 3.
+      """)
+    expect run_command("ties -", input: `{"players":{},"teams":[],"weeks":[]}`).stdout
+      .ends_with("\nListed: 0 of 0.\n")
+  })
+}
+
+test "a season that can't be used is refused, with the reason" with scenarios {
+  command = each("replay", "replay --tie 1:10", "ties")
+  with_tool(() => {
+    expect run_command("{command} x") == refused(`"x": no such file or folder`)
+    expect run_command("{command} season.json --manager Zed")
       == refused("Zed isn't one of the managers: Ada, Ben, Cleo")
-    expect run_command("replay -", input: example.replace(`["Badger"`, `["Abbot"`))
+    expect run_command("{command} -", input: example.replace(`["Badger"`, `["Abbot"`))
       == refused("the season is invalid: Abbot is in two roster spots")
   })
 }
@@ -170,7 +238,14 @@ test "a budget below zero in the old module is a broken rule, and not a crash" w
 }
 
 test "every command that runs the old module stops at a wrong answer" with scenarios {
-  command = each("replay season.json", "replay season.json --tie 1:10", "replay", "invent")
+  command = each(
+    "replay season.json",
+    "replay season.json --tie 1:10",
+    "ties season.json",
+    "replay",
+    "ties",
+    "invent",
+  )
   season = if command.contains("season.json") { Season.read(example) } else { invent(default_seed) }
   amount = each(Int.max_value(), 0, -1, Int.min_value())
   wrong_answer = each(0..3)
@@ -198,7 +273,13 @@ test "invent prints a season that can be read back" with scenarios {
 test "a wrong command line is refused" with scenarios {
   with_tool(() => {
     expect run_command(
-      each("", "invent --seed x", "trade", "replay season.json --seed 1")
+      each(
+        "",
+        "invent --seed x",
+        "trade",
+        "replay season.json --seed 1",
+        "ties season.json --seed 1",
+      )
     ).exit_code == 2
     expect run_command("--help").stdout.contains("usage")
   })

@@ -49,7 +49,7 @@ fn drift_table(comparison: Comparison) -> Text {
       "{week.legacy.bids.size}",
       "{changed[number]}",
       "{players_elsewhere(legacy, shadow)}",
-      "{legacy.budgets.count((manager, budget) => shadow.budget(manager) != budget)}",
+      "{budgets_off(legacy, shadow)}",
       if legacy.priority == shadow.priority { "same" } else { "differs" },
     ])
   }
@@ -58,9 +58,13 @@ fn drift_table(comparison: Comparison) -> Text {
 }
 
 // Counts the players who have different owners in the two leagues, or an owner in only one.
-fn players_elsewhere(one: League, other: League) -> Int {
+pub fn players_elsewhere(one: League, other: League) -> Int {
   one.owners.count((player, owner) => other.owners.get(player) != owner)
     + other.owners.count((player, _) => not one.owners.has(player))
+}
+
+pub fn budgets_off(one: League, other: League) -> Int {
+  one.budgets.count((manager, budget) => other.budget(manager) != budget)
 }
 
 // Lists the differences that go back to one origin, each with the one that it follows from.

@@ -1,0 +1,90 @@
+// Turns each of a season's ties alone, and ranks them by what they change.
+import unicode
+import ./differences { changed_bids }
+import ./layout { heading }
+import ./night { Night }
+import ./overview { budgets_off, players_elsewhere }
+import ./replay { Week, legacy_nights }
+import ./season { Season }
+import ./tie { TieId, ties_in }
+import ./turned { replay_turned }
+
+// What one tie changes. `changed` and `stale` count bids.
+data Effect {
+  tie: TieId,
+  changed: Int,
+  stale: Int,
+  managers: Set<Text>,
+  first_week: Size,
+  players_elsewhere: Int,
+  budgets_off: Int,
+}
+
+// With a manager, lists only the ties that change a bid of theirs.
+pub fn ranking(season: Season, manager: Text?) -> Text {
+  ties = ties_in(season.weeks).keys()
+  listed = ranked(effects_of(season, ties), manager)
+  summary = heading("What each tie changes alone") + "Listed: {listed.size} of {ties.size}.\n"
+  if listed.is_empty() { summary } else { summary + "\n" + effect_table(listed) }
+}
+
+fn effects_of(season: Season, ties: [TieId]) -> List<Effect> {
+  nights = legacy_nights(season)
+  ties.filter_map(tie => Effect.of(tie, replay_turned(season, nights, tie)))
+}
+
+// Returns none if no bid ends differently.
+fn Effect.of(tie: TieId, weeks: [Week]) -> Effect? {
+  var changed = 0, stale = 0, managers = Set<Text>(), first_week: Size? = none
+  for number, week in weeks {
+    for index in changed_bids(week) {
+      changed += 1
+      if is_stale(week.shadow, index) { stale += 1 }
+      managers.add(week.legacy.bids[index].manager)
+      if first_week is none { first_week = number }
+    }
+  }
+
+  end = try weeks.last()
+  Effect {
+    tie,
+    changed,
+    stale,
+    managers,
+    first_week: try first_week,
+    players_elsewhere: players_elsewhere(end.legacy.league, end.shadow.league),
+    budgets_off: budgets_off(end.legacy.league, end.shadow.league),
+  }
+}
+
+// The bid lost, and named a player or a drop that didn't fit the rosters when its night began.
+fn is_stale(night: Night, index: Size) -> Bool {
+  bid = night.bids[index]
+  not night.has_won(index)
+    and (night.opening.owners.has(bid.player) or not night.opening.can_drop(bid))
+}
+
+fn ranked(effects: [Effect], manager: Text?) -> List<Effect> {
+  effects
+    .filter(effect => if manager is some(name) { effect.managers.has(name) } else { true })
+    .sorted_by(effect => (-effect.changed, effect.tie.week, -effect.tie.amount))
+}
+
+fn effect_table(effects: [Effect]) -> Text {
+  var rows: List<List<Text>> = [
+    ["Tie", "Changed", "Stale", "Managers", "First week", "Players elsewhere", "Budgets off"],
+  ]
+  for effect in effects {
+    rows.push([
+      "{effect.tie}",
+      "{effect.changed}",
+      "{effect.stale}",
+      "{effect.managers.size}",
+      "{effect.first_week + 1}",
+      "{effect.players_elsewhere}",
+      "{effect.budgets_off}",
+    ])
+  }
+
+  unicode.format_table(rows, rows[0].map(_ => unicode.Align.right))
+}
