@@ -7,7 +7,7 @@ import ./overview { budgets_off, players_elsewhere }
 import ./replay { Week, legacy_nights }
 import ./season { Season }
 import ./tie { TieId, ties_in }
-import ./turned { replay_turned }
+import ./turned { leaves_a_trace, replay_turned }
 
 // What one tie changes. `changed` and `stale` count bids.
 data Effect {
@@ -30,7 +30,9 @@ pub fn ranking(season: Season, manager: Text?) -> Text {
 
 fn effects_of(season: Season, ties: [TieId]) -> List<Effect> {
   nights = legacy_nights(season)
-  ties.filter_map(tie => Effect.of(tie, replay_turned(season, nights, tie)))
+  ties
+    .filter(tie => leaves_a_trace(season, nights, tie))
+    .filter_map(tie => Effect.of(tie, replay_turned(season, nights, tie)))
 }
 
 // Returns none if no bid ends differently.

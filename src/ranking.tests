@@ -38,6 +38,25 @@ test "a bid that wins in the turned league isn't stale, even if its drop came th
   expect rows_after_tie([bids]) == ["1:5 4 0 2 1 2 2"]
 }
 
+test "a tie is listed if other bids win it, even though it leaves the same league" {
+  // Whoever goes first wins Ames, swaps him for Bell or Cole, and needs no fallback.
+  season = Season(positions(), teams(), [
+    [
+      bid("Ada", 9, "K Eng", "K 1 of Ada"),
+      bid("Ada", 0, "RB Ames"),
+      bid("Ada", 0, "RB Bell", "RB Ames"),
+      bid("Ada", 0, "RB Bell"),
+      bid("Ben", 0, "RB Ames"),
+      bid("Ben", 0, "WR Cole", "RB Ames"),
+      bid("Ben", 0, "WR Cole"),
+    ],
+  ])
+
+  compared = Comparison.of_tie(season, TieId { week: 0, amount: 0 })
+  expect compared.final_league(:legacy) == compared.final_league(:shadow)
+  expect rows_in(ranking(season, none)) == ["1:0 6 1 2 1 0 0"]
+}
+
 test "the list has the model's ties, figures and order, for everyone and each manager" (seed: u64) {
   set_time_limit(120s)
   for season in drawn_seasons(seed) {

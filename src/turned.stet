@@ -30,3 +30,11 @@ pub fn replay_turned(season: Season, legacy_nights: [Night], tie: TieId) -> List
 
   weeks
 }
+
+// Whether turning the tie changes its night's winners, or the league that the night leaves, which
+// includes the priority order. Most ties don't, and then the later weeks can't differ either.
+pub fn leaves_a_trace(season: Season, legacy_nights: [Night], tie: TieId) -> Bool {
+  legacy = legacy_nights[tie.week]
+  shadow = single_pass.with_tie_turned(legacy.opening, legacy.bids, tie.amount, season.players)
+  shadow.winners != legacy.winners or shadow.league != legacy.league
+}
