@@ -1,7 +1,7 @@
 // The record of one waiver night. It makes sure that each award is allowed, and leaves the choice
 // of winners to its caller, so it serves for both processings.
 import ./commissioner { Refusal }
-import ./league { Bid, League, rotate }
+import ./league { Bid, Dollars, League, rotate }
 import ./stage { Stage }
 
 pub type Night {
@@ -21,6 +21,11 @@ pub type Night {
   // Each award went to a bid for that player, who was unowned when the night began.
   claim every player, index in @winners {
     index < @bids.size and @bids[index].player == player and not @opening.owners.has(player)
+  }
+
+  // Each award could be made at its time.
+  claim every step, index in @winners.values() {
+    Stage { opening: @opening, bids: @bids, awards: @winners.values()[..step] }.can_award(index)
   }
 
   // Nobody has a player without having started with him or won him.
@@ -106,6 +111,23 @@ pub fn Night.priority_before(self, winner: Size) -> List<Text> {
   }
 
   order
+}
+
+// A night that took its bids once, highest first, as it stood when it came to those of this amount.
+pub fn Night.rewound_to(self, amount: Dollars) -> Night {
+  var night = Night(@opening, @bids)
+  for step, index in @awards() {
+    invariant identical(night.stage(), @stage_before(step))
+
+    if @bids[index].amount <= amount { break }
+    night.award(index)
+  }
+
+  for index, refusal in @refusals {
+    if @bids[index].amount > amount { night.refuse(index, refusal) }
+  }
+
+  night
 }
 
 // What stops a bid from being awarded now, apart from the commissioner's roster checks. A player

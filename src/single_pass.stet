@@ -28,21 +28,19 @@ pub fn in_old_order(take opening: League, bids: [Bid], positions: Map<Text, Posi
   night
 }
 
-// The tie at this amount goes by the order as it stands at each turn, and the others as above.
-pub fn with_tie_turned(
-  take opening: League,
-  bids: [Bid],
-  amount: Dollars,
-  positions: Map<Text, Position>,
-) -> Night {
-  claim identical(result.opening, old opening) and result.bids == bids
+// Takes up the old module's night at the tie of this amount. That tie goes by the order as it
+// stands at each turn, and the lower ones by the order when the night began.
+pub fn with_tie_turned(legacy: Night, amount: Dollars, positions: Map<Text, Position>) -> Night {
+  claim identical(result.opening, legacy.opening) and result.bids == legacy.bids
   claim every rule: RosterRule {
-    if rule.is_pythons() { rule.passes_awards(result, positions) }
+    if rule.is_pythons() and rule.passes_awards(legacy, positions) {
+      rule.passes_awards(result, positions)
+    }
   }
 
-  var night = Night(opening, bids)
+  var night = legacy.rewound_to(amount)
+  bids = legacy.bids
   queue = legacy_queue(night)
-  take_turns(edit night, queue.filter(index => bids[index].amount > amount), positions)
   take_live_turns(edit night, queue.filter(index => bids[index].amount == amount), positions)
   take_turns(edit night, queue.filter(index => bids[index].amount < amount), positions)
   night

@@ -20,7 +20,7 @@ pub fn replay_turned(season: Season, legacy_nights: [Night], tie: TieId) -> List
     shadow = if week < tie.week {
       legacy
     } else if week == tie.week {
-      single_pass.with_tie_turned(legacy.opening, legacy.bids, tie.amount, season.players)
+      single_pass.with_tie_turned(legacy, tie.amount, season.players)
     } else {
       single_pass.in_old_order(weeks[week - 1].shadow.league, legacy.bids, season.players)
     }
@@ -35,6 +35,6 @@ pub fn replay_turned(season: Season, legacy_nights: [Night], tie: TieId) -> List
 // includes the priority order. Most ties don't, and then the later weeks can't differ either.
 pub fn leaves_a_trace(season: Season, legacy_nights: [Night], tie: TieId) -> Bool {
   legacy = legacy_nights[tie.week]
-  shadow = single_pass.with_tie_turned(legacy.opening, legacy.bids, tie.amount, season.players)
+  shadow = single_pass.with_tie_turned(legacy, tie.amount, season.players)
   shadow.winners != legacy.winners or shadow.league != legacy.league
 }
