@@ -5,7 +5,7 @@ import ./replay { Side, Week, is_replay, legacy_nights }
 import ./roster_check { RosterRule }
 import ./season { Season }
 import ./tie { TieId }
-import ./turned { replay_turned }
+import ./turned { agree_until, replay_turned }
 
 pub type Comparison {
   pub readonly season: Season,
@@ -15,6 +15,7 @@ pub type Comparison {
 }
   claim is_replay(@season, @weeks)
   claim are_differences(@differences, @weeks)
+  claim if @turned_tie is some(tie) { agree_until(tie, @weeks) }
 
 pub fn Comparison.of(take season: Season) -> Comparison {
   claim if succeeds { identical(result.season, old season) }
@@ -32,7 +33,20 @@ pub fn Comparison.of(take season: Season) -> Comparison {
 }
 
 pub fn Comparison.of_tie(take season: Season, tie: TieId) -> Comparison {
-  claim if succeeds { identical(result.season, old season) }
+  claim if succeeds {
+    identical(result.season, old season) and result.turned_tie == tie
+  }
+
+  claim if succeeds {
+    every rule: RosterRule {
+      if rule.is_pythons() {
+        every week in result.weeks {
+          rule.passes_awards(week.legacy, result.season.players)
+            and rule.passes_awards(week.shadow, result.season.players)
+        }
+      }
+    }
+  }
 
   weeks = replay_turned(season, legacy_nights(season), tie)
   found = differences.find(season, weeks)

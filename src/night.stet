@@ -73,6 +73,29 @@ pub spec fn Night.stage_before(self, step: Int) -> Stage {
   }
 }
 
+pub spec fn Night.is_highest_first(self) -> Bool { amounts_descend(@bids, @winners.values()) }
+
+pub spec fn amounts_descend(bids: [Bid], indexes: [Size]) -> Bool {
+  every later in 0..indexes.size {
+    every earlier in 0..later {
+      bids.get(indexes[earlier]) is some(first)
+        and bids.get(indexes[later]) is some(second)
+        and first.amount >= second.amount
+    }
+  }
+}
+
+// Both nights make the same awards above this amount, at the same steps.
+pub spec fn agree_above(amount: Int, one: Night, other: Night) -> Bool {
+  repeats_above(amount, one, other) and repeats_above(amount, other, one)
+}
+
+spec fn repeats_above(amount: Int, one: Night, other: Night) -> Bool {
+  every step, index in one.winners.values() {
+    if one.bids[index].amount > amount { other.winners.values().get(step) == index }
+  }
+}
+
 pub fn Night.new(take opening: League, take bids: List<Bid>) -> Night {
   Night { bids, opening, league: opening, winners: Map(), refusals: Map(), cleared_by: Map() }
 }
@@ -115,6 +138,9 @@ pub fn Night.priority_before(self, winner: Size) -> List<Text> {
 
 // A night that took its bids once, highest first, as it stood when it came to those of this amount.
 pub fn Night.rewound_to(self, amount: Dollars) -> Night {
+  claim identical(result.stage(), @stage_before(result.winners.size))
+  claim if @is_highest_first() { agree_above(amount, self, result) }
+
   var night = Night(@opening, @bids)
   for step, index in @awards() {
     invariant identical(night.stage(), @stage_before(step))

@@ -60,6 +60,13 @@ pub spec fn is_carried_over(season: Season, weeks: [Week], side: Side) -> Bool {
   are_consecutive(season, weeks.map(week => week.night(side)))
 }
 
+// A whole season's nights, as the old module runs them.
+pub spec fn is_legacy_season(season: Season, nights: [Night]) -> Bool {
+  nights.size == season.weeks.size
+    and are_consecutive(season, nights)
+    and every night in nights { night.is_highest_first() }
+}
+
 pub spec fn is_replay(season: Season, weeks: [Week]) -> Bool {
   weeks.size == season.weeks.size
     and is_carried_over(season, weeks, :legacy)
@@ -101,9 +108,7 @@ pub fn replay(season: Season) -> List<Week> {
 
 // Runs the season through the old module, and checks each of its nights.
 pub fn legacy_nights(season: Season) -> List<Night> {
-  claim if succeeds {
-    result.size == season.weeks.size and are_consecutive(season, result)
-  }
+  claim if succeeds { is_legacy_season(season, result) }
 
   claim if succeeds {
     every rule: RosterRule {
@@ -142,6 +147,7 @@ pub fn audit(
     identical(night.opening, old opening)
       and night.bids == bids
       and night.winners.values() == results.awards
+      and night.is_highest_first()
   }
 
   claim if result is some(night) {

@@ -41,7 +41,16 @@ fn tied_amounts(bids: [Bid]) -> Set<Dollars> {
   claim every amount: Dollars { result.has(amount) == is_tied(amount, bids) }
 
   var first_bidders = Map<Dollars, Text>(), tied = Set<Dollars>()
-  for bid in bids {
+  for at, bid in bids {
+    invariant every amount in tied { is_tied(amount, bids) }
+    invariant every amount, manager in first_bidders {
+      any first in bids { first.amount == amount and first.manager == manager }
+    }
+
+    invariant every seen in bids[..at] {
+      tied.has(seen.amount) or first_bidders.get(seen.amount) == seen.manager
+    }
+
     if first_bidders.get_or_insert(bid.amount, bid.manager) != bid.manager { tied.add(bid.amount) }
   }
 

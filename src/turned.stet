@@ -1,21 +1,42 @@
 // The turned league, which runs a season as the old module would, except within one tie.
-import ./night { Night }
-import ./replay { Week, are_consecutive, is_carried_over, is_replay }
+import ./night { Night, agree_above }
+import ./replay { Week, is_carried_over, is_legacy_season, is_replay }
+import ./roster_check { RosterRule }
 import ./season { Season }
 import ./single_pass
 import ./tie { TieId }
 
+// Until the tie comes up, every award is the old module's.
+pub spec fn agree_until(tie: TieId, weeks: [Week]) -> Bool {
+  every number, week in weeks {
+    if number < tie.week {
+      identical(week.shadow, week.legacy)
+    } else {
+      number > tie.week or agree_above(tie.amount, week.legacy, week.shadow)
+    }
+  }
+}
+
 // Pairs each of the old module's nights with the turned league's.
 pub fn replay_turned(season: Season, legacy_nights: [Night], tie: TieId) -> List<Week> {
-  proved require legacy_nights.size == season.weeks.size and are_consecutive(season, legacy_nights)
+  proved require is_legacy_season(season, legacy_nights)
 
-  claim is_replay(season, result)
+  claim is_replay(season, result) and agree_until(tie, result)
+  claim every number, week in result { identical(week.legacy, legacy_nights[number]) }
+  claim every rule: RosterRule {
+    if rule.is_pythons()
+        and every night in legacy_nights { rule.passes_awards(night, season.players) } {
+      every week in result { rule.passes_awards(week.shadow, season.players) }
+    }
+  }
 
   var weeks = List<Week>()
   for week, legacy in legacy_nights {
     invariant weeks.size == week
       and is_carried_over(season, weeks, :legacy)
       and is_carried_over(season, weeks, :shadow)
+    invariant agree_until(tie, weeks)
+    invariant every number, done in weeks { identical(done.legacy, legacy_nights[number]) }
 
     shadow = if week < tie.week {
       legacy
