@@ -35,16 +35,34 @@ fn effects_of(season: Season, ties: [TieId]) -> List<Effect> {
     .filter_map(tie => Effect.of(tie, replay_turned(season, nights, tie)))
 }
 
-// Returns none if no bid ends differently.
+spec fn has_change(week: Week) -> Bool {
+  any index in 0..week.legacy.bids.size { week.ends_differently(index) }
+}
+
+spec fn has_change_for(manager: Text, week: Week) -> Bool {
+  any index, bid in week.legacy.bids { bid.manager == manager and week.ends_differently(index) }
+}
+
 fn Effect.of(tie: TieId, weeks: [Week]) -> Effect? {
+  claim (result is not none) == any week in weeks { has_change(week) }
+  claim if result is some(effect) {
+    effect.tie == tie and every manager: Text {
+      effect.managers.has(manager) == any week in weeks { has_change_for(manager, week) }
+    }
+  }
+
   var changed = 0, stale = 0, managers = Set<Text>(), first_week: Size? = none
   for number, week in weeks {
-    for index in changed_bids(week) {
-      changed += 1
-      if is_stale(week.shadow, index) { stale += 1 }
-      managers.add(week.legacy.bids[index].manager)
-      if first_week is none { first_week = number }
+    invariant (first_week is not none) == any done in weeks[..number] { has_change(done) }
+    invariant every manager: Text {
+      managers.has(manager) == any done in weeks[..number] { has_change_for(manager, done) }
     }
+
+    indexes = changed_bids(week)
+    changed += indexes.size
+    stale += indexes.count(index => is_stale(week.shadow, index))
+    managers.extend(indexes.map(index => week.legacy.bids[index].manager))
+    if first_week is none and not indexes.is_empty() { first_week = number }
   }
 
   end = try weeks.last()
@@ -66,7 +84,16 @@ fn is_stale(night: Night, index: Size) -> Bool {
     and (night.opening.owners.has(bid.player) or not night.opening.can_drop(bid))
 }
 
+spec fn may_precede(one: Effect, other: Effect) -> Bool {
+  if one.changed != other.changed { return one.changed > other.changed }
+  if one.tie.week != other.tie.week { return one.tie.week < other.tie.week }
+  one.tie.amount >= other.tie.amount
+}
+
 fn ranked(effects: [Effect], manager: Text?) -> List<Effect> {
+  claim if manager is none { is_permutation(result, effects) }
+  claim every at in 1..result.size { may_precede(result[at - 1], result[at]) }
+
   effects
     .filter(effect => if manager is some(name) { effect.managers.has(name) } else { true })
     .sorted_by(effect => (-effect.changed, effect.tie.week, -effect.tie.amount))
