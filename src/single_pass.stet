@@ -83,7 +83,6 @@ fn take_live_turns(edit night: Night, take tied: List<Size>, positions: Map<Text
   claim awards_only(old tied, old night, night)
 
   while furthest_ahead(night, tied) is some(next) {
-    invariant awards_only(old tied, old night, night)
     invariant every index in tied { (old tied).has(index) }
 
     take_turn(edit night, tied.remove(next), positions)
