@@ -2,7 +2,8 @@
 
 Replays a fantasy football season's waiver claims through the commissioner's old Python module and
 through a new claim processing. It shows how each changed tie spreads through the season, and gives
-each manager an account of the claims that end differently.
+each manager an account of the claims that end differently. It can also turn one tie alone, and rank
+the ties by what each changes.
 
 Both take the highest bid first, send each winner to the back of the priority order, and use the old
 module's roster checks. They differ in two ways:
@@ -21,6 +22,8 @@ Building needs Python 3.11 or later and a C compiler. The program needs the rest
     out/waivers replay                           # an invented season
     out/waivers replay --seed 3 --manager Ada    # one manager's account of another
     out/waivers replay examples/three-weeks.json
+    out/waivers ties --seed 1                    # what each tie changes alone
+    out/waivers replay --seed 1 --tie 4:10       # the report for one of them
     out/waivers invent --seed 3 > season.json    # to edit, and then replay
 
 The report for the small example is in [examples/three-weeks.txt](examples/three-weeks.txt). Here is
@@ -41,11 +44,36 @@ of preference, and bids are whole dollars. A roster holds at most 10 players: 2 
 WR, and 1 or 2 each at QB, TE and K.
 
 It exits with 0 whether or not the results differ, 1 if the old module breaks a league rule, 2 for
-a wrong option or season, 3 if output was lost, and 141 if its reader went away.
+a wrong option, season or tie, 3 if output was lost, and 141 if its reader went away.
+
+## Turning one tie
+
+A tie is all of a week's claims at one amount, if at least two managers made them, whichever players
+they name. `2:10` is the week 2 tie at $10. Its *turned league* runs the season as the old module
+would, except that this one tie goes by the priority order at that moment.
+
+`replay --tie WEEK:AMOUNT` prints the usual report, in which "new" means the turned league, as in
+[examples/three-weeks-turned.txt](examples/three-weeks-turned.txt). `ties` takes a season as `replay`
+does, turns each tie alone, and lists those that change a claim's result:
+
+    Listed: 4 of 49.
+
+     Tie  Changed  Stale  Managers  First week  Players elsewhere  Budgets off
+     1:0       19      9         7           1                 13            4
+    1:10       14      6         6           1                 11            4
+     7:0       12      4         6           7                 11            3
+    4:10        4      1         2           4                  4            1
+
+"Stale" counts the changed claims that lose in the turned league and, when their night began there,
+named an owned player or a drop who wasn't theirs. Managers would rarely have made those bids.
+"Managers" counts those with a changed claim, "First week" is that of the first one, and the last two
+columns are for the season's end. The most changed claims come first, then the earlier week, then the
+higher amount. `--manager NAME` keeps the ties that change a claim of that manager's, with the whole
+league's figures.
 
 ## What's proved
 
-These hold for every season, under both processings:
+These hold for every season, under both processings and in every turned league:
 
 - Each week is run on that week's bids. The first opens with the season's teams, and each other with
   the league that the same processing left the week before.
@@ -63,10 +91,22 @@ Under the new processing:
 - A night ends only when no claim can be met. It takes at most one round for each claim, and one
   more.
 
-And in the report:
+In a turned league:
+
+- The weeks before the tie are the old module's. On the tie's night, so are the awards above its
+  amount, in the same order.
+
+And in the report, with or without `--tie`:
 
 - A manager's account ends with one entry for each claim of theirs that ended differently, and for
   no other, or else says that there were none. What an entry says is only tested.
+
+Of `ties`, three steps are proved, and the list that it prints is only tested:
+
+- It finds all of a season's ties, and nothing else.
+- A turned season that it runs gives a row just if a claim ends differently, and the row's managers
+  are just those with such a claim.
+- Sorting puts the rows in the order above and, without `--manager`, loses none.
 
 ### Where the proofs stop
 
@@ -83,7 +123,8 @@ And in the report:
 ## What's only tested
 
 Drawn seasons, of three managers and up to six weeks, are compared with a slow model of both
-processings that has its own roster rules (src/model.tests). That covers:
+processings that has its own roster rules (src/model.tests). So is the turned league of each of their
+ties. That covers:
 
 - The old module's choice of winners, and the reason that either processing gives for a refusal.
 - Each cause. The difference that a claim "follows from" is the latest one that took its player, or
@@ -92,6 +133,10 @@ processings that has its own roster rules (src/model.tests). That covers:
   what stopped the claim under the old module.
 - Each sentence of an account and of the overview, with its places, amounts and players, such as
   whom a manager misses or drops, and which win a second look waited for.
+- A turned league's winners and reasons from its tie on, and that every difference goes back to that
+  tie.
+- Every figure of `ties`, that each row agrees with `replay --tie`, and that no tie is left out.
+  `ties` skips the later weeks of a tie that changes neither its night's winners nor the league.
 
 These are tested in other ways:
 
