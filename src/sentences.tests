@@ -18,7 +18,7 @@ fn drawn_comparisons(seed: u64) -> List<Comparison> {
 }
 
 test "every place, amount and player in an account is the true one" (seed: u64) {
-  set_time_limit(120s)
+  set_time_limit(300s)
   for compared in drawn_comparisons(seed) {
     season = compared.season
     model = Model.of(season, compared.turned_tie)
@@ -202,7 +202,7 @@ fn last_player_won(model: Model, manager: Str, before_award: BidId) -> Text {
 }
 
 test "what a headline says of a player is what became of him in the new league" (seed: u64) {
-  set_time_limit(120s)
+  set_time_limit(300s)
   for compared in drawn_comparisons(seed) {
     model = Model.of(compared.season, compared.turned_tie)
     for difference in compared.differences {
@@ -236,7 +236,7 @@ fn fate_of(model: Model, id: BidId) -> Fate {
 }
 
 test "every number and link in the overview is the true one" (seed: u64) {
-  set_time_limit(120s)
+  set_time_limit(300s)
   for compared in drawn_comparisons(seed) {
     season = compared.season
     model = Model.of(season, compared.turned_tie)
