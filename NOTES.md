@@ -7,7 +7,8 @@ None.
 These hold in a turned league too, except for 4 and 6.
 
 1. No player is on two rosters.
-2. No budget goes below zero, and I pay only for the claims that I win.
+2. No budget goes below zero. I pay my bid and the whole fee once for each claim that I win, and
+   nothing for one that I lose.
 3. My player is dropped only if the claim that names him succeeds.
 4. Under the new processing, the highest bid that can be met wins. Equal bids are settled by the
    priority order as it stands at that moment.
@@ -25,6 +26,9 @@ These hold in a turned league too, except for 4 and 6.
     report goes back to that tie.
 12. Each row of `ties` agrees with `replay --tie` for that tie, and no tie that changes a result is
     left out of the full list.
+13. The fee isn't part of a bid. It changes neither the order of claims, the bids that a report shows
+    nor a tie's name. Every budget that a report shows or counts is after fees.
+14. A season with a fee of 0 gets the same answers as one with no fee, and neither mentions a fee.
 
 ## Other rules that a user would notice
 - The highest bid always goes first, and rank orders only a manager's own equal bids. So a second
@@ -35,7 +39,12 @@ These hold in a turned league too, except for 4 and 6.
   bid may name a player who is owned, or a drop who isn't theirs, in the new one. Such a bid loses.
 - A player who is dropped can't be claimed until the next week. One who was just won can be dropped
   by another claim that night.
-- A bid of $0 is allowed. The winner pays the whole bid, and goes to the back even if nobody else bid.
+- A bid of $0 is allowed. The winner pays the whole bid and the fee, and goes to the back even if
+  nobody else bid.
+- A claim can't be met unless the budget covers both its bid and the fee. Its account gives just what
+  was left, so with a fee of $2, a bid of $87 can lose with "you had only $88".
+- With a fee, a $0 win costs money, so it can be named as the reason that a budget fell short.
+- A fee is written as a bid is, so `2.0`, `"2"` and `null` are refused.
 - The priority order carries over from week to week, and is never reset.
 - A claim that is waiting for a second look doesn't hold its player against lower bids.
 - The reason given for a lost claim is the one that applied when its turn first came.
