@@ -31,9 +31,10 @@ def check_roster(positions):
 
 
 class League:
-    def __init__(self, positions):
-        """positions maps every player's name to his position."""
+    def __init__(self, positions, fee=0):
+        """positions maps every player's name to his position. A winning claim costs its bid and the fee."""
         self.positions = dict(positions)
+        self.fee = fee
         self.rosters = {}
         self.budgets = {}
         self.priority = []
@@ -75,7 +76,7 @@ class League:
             return Problem("TAKEN", winners[claim.player])
         if claim.drop is not None and claim.drop not in roster:
             return Problem("DROP_MISSING", None)
-        if claim.bid > self.budgets[claim.manager]:
+        if claim.bid + self.fee > self.budgets[claim.manager]:
             return Problem("OVER_BUDGET", self.budgets[claim.manager])
         after = [player for player in roster if player != claim.drop] + [claim.player]
         return check_roster([self.positions[player] for player in after])
@@ -84,6 +85,6 @@ class League:
         if claim.drop is not None:
             self.rosters[claim.manager].remove(claim.drop)
         self.rosters[claim.manager].append(claim.player)
-        self.budgets[claim.manager] -= claim.bid
+        self.budgets[claim.manager] -= claim.bid + self.fee
         self.priority.remove(claim.manager)
         self.priority.append(claim.manager)

@@ -38,8 +38,8 @@ class OldLeague:
         self.league = league
 
     @staticmethod
-    def open(positions, teams):
-        league = fantasy_league.League({name: position.upper() for name, position in positions.items()})
+    def open(positions, teams, fee):
+        league = fantasy_league.League({name: position.upper() for name, position in positions.items()}, fee)
         for team in teams:
             league.add_team(team.manager, team.budget, team.roster)
         return OldLeague(league)

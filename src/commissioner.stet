@@ -1,6 +1,6 @@
 // The commissioner's older Python module, legacy/fantasy_league.py. commissioner.py is the glue.
 import json { Json }
-import ./league { Bid, Team }
+import ./league { Bid, Dollars, Team }
 
 pub table Position | label: Str {
   qb               | "QB"
@@ -48,7 +48,7 @@ pub port Commissioner {
   check_roster(positions: [Position]) readonly -> RosterFault?
 
   // In both directions, teams are in priority order.
-  OldLeague.open(positions: Map<Text, Position>, teams: [Team]) -> OldLeague
+  OldLeague.open(positions: Map<Text, Position>, teams: [Team], fee: Dollars) -> OldLeague
   OldLeague.teams(self) readonly -> List<Team>
   OldLeague.process(edit self, bids: [Bid]) -> Results
 }

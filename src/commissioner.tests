@@ -4,7 +4,7 @@ import ./helpers { bid, positions, teams }
 import ./model { model_fault }
 
 fn old_night(bids: [Bid]) -> Results {
-  var old_league = OldLeague.open(positions(), teams())
+  var old_league = OldLeague.open(positions(), teams(), fee: 0)
   old_league.process(bids)
 }
 
@@ -33,7 +33,7 @@ test "the roster check gives the model's answer for every mix of positions, in a
 }
 
 test "the highest bid wins, pays, drops its player and goes to the back" {
-  var old_league = OldLeague.open(positions(), teams())
+  var old_league = OldLeague.open(positions(), teams(), fee: 0)
   bids = [bid("Ada", 5, "RB Ames", "RB 1 of Ada"), bid("Ben", 6, "RB Ames", "RB 1 of Ben")]
   expect old_league.process(bids) == Results { awards: [1], refusals: [:taken(1), none] }
 
@@ -66,4 +66,19 @@ test "each other refusal comes with its details" {
   ])
 
   expect results.refusals == [none, :over_budget(40), :drop_missing, :owned("Ada")]
+}
+
+test "each winning bid pays the fee too, and has to leave enough for it" {
+  var old_league = OldLeague.open(positions(), teams(budget: 10), fee: 2)
+  results = old_league.process([
+    bid("Ada", 9, "RB Ames"),
+    bid("Ada", 8, "RB Ames", "RB 1 of Ada"),
+    bid("Ada", 0, "WR Cole"),
+    bid("Ben", 0, "WR Cole"),
+    bid("Cy", 0, "WR Cole"),
+  ])
+
+  expect results.refusals == [:over_budget(10), none, :over_budget(0), none, :taken(3)]
+  expect old_league.teams().map(team => (team.manager, team.budget))
+    == [("Cy", 10), ("Ada", 0), ("Ben", 8)]
 }

@@ -36,7 +36,7 @@ pub fn invent(seed: Int) -> Season {
   positions = Map.of(players, player => (player.name, player.position))
   teams = draft(edit rng, players)
 
-  var old_league = OldLeague.open(positions, teams)
+  var old_league = OldLeague.open(positions, teams, fee: 0)
   var standings = copy teams, weeks = List<List<Bid>>()
   for week in 0..week_count {
     for edit player in players { player.form += rng.between(-15, 15) }

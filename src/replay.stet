@@ -118,7 +118,7 @@ pub fn legacy_nights(season: Season) -> List<Night> {
     }
   }
 
-  var old_league = OldLeague.open(season.players, season.teams)
+  var old_league = OldLeague.open(season.players, season.teams, fee: 0)
   var nights = List<Night>()
   for week, bids in season.weeks {
     invariant nights.size == week and are_consecutive(season, nights)
