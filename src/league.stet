@@ -1,4 +1,4 @@
-// Who owns whom, what each manager has left to spend, and the priority order.
+// Who owns whom, what each manager has left to spend, the priority order and the fee.
 import json { Json }
 
 pub type Dollars = Int where it >= 0
@@ -20,6 +20,7 @@ pub type League {
   pub readonly owners: Map<Text, Text>,  // Each owned player's manager.
   pub readonly budgets: Map<Text, Int>,
   pub readonly priority: List<Text>,  // The first manager wins a tie.
+  pub readonly fee: Dollars,          // What each winning bid costs on top of its amount.
 }
   claim every _, budget in @budgets { budget >= 0 }
 
@@ -36,8 +37,8 @@ pub spec fn League.consists_of(self, teams: [Team]) -> Bool {
 }
 
 // The teams are in priority order.
-pub fn League.of(teams: [Team]) -> League {
-  claim if succeeds { result.consists_of(teams) }
+pub fn League.of(teams: [Team], fee: Dollars = 0) -> League {
+  claim if succeeds { result.consists_of(teams) and result.fee == fee }
 
   var owners = Map<Text, Text>(), budgets = Map<Text, Int>()
   for team in teams {
@@ -50,7 +51,7 @@ pub fn League.of(teams: [Team]) -> League {
     }
   }
 
-  League { owners, budgets, priority: teams.map(team => team.manager) }
+  League { owners, budgets, priority: teams.map(team => team.manager), fee }
 }
 
 pub fn League.roster(self, manager: Str) -> List<Text> {
@@ -75,7 +76,7 @@ pub fn League.place(self, manager: Str) -> Int {
 }
 
 pub fn League.can_pay(self, bid: Bid) -> Bool {
-  @budgets.get(bid.manager) is some(budget) and bid.amount <= budget
+  @budgets.get(bid.manager) is some(budget) and bid.amount <= budget - @fee
 }
 
 pub fn League.can_drop(self, bid: Bid) -> Bool {
@@ -93,9 +94,9 @@ pub fn League.award(edit self, bid: Bid) {
     player == bid.player or bid.drop == player or @owners.get(player) == (old @owners).get(player)
   }
 
-  // The winner pays the bid, and nobody else pays.
+  // The winner pays the bid and the fee, and nobody else pays.
   claim @budgets.has(bid.manager)
-  claim @budgets[bid.manager] == (old @budgets)[bid.manager] - bid.amount
+  claim @budgets[bid.manager] == (old @budgets)[bid.manager] - bid.amount - @fee
   claim every other: Text {
     other == bid.manager or @budgets.get(other) == (old @budgets).get(other)
   }
@@ -105,7 +106,7 @@ pub fn League.award(edit self, bid: Bid) {
 
   if bid.drop is some(dropped) { @owners.swap_remove(dropped) }
   @owners[bid.player] = bid.manager
-  @budgets[bid.manager] -= bid.amount
+  @budgets[bid.manager] -= bid.amount + @fee
   rotate(edit @priority, bid.manager)
 }
 

@@ -1,9 +1,12 @@
-fn three_teams() -> League {
-  League.of([
-    Team { manager: "Ada", budget: 100, roster: ["Ames", "Bell"] },
-    Team { manager: "Ben", budget: 5, roster: ["Cole"] },
-    Team { manager: "Cy", budget: 0, roster: [] },
-  ])
+fn three_teams(fee: Dollars = 0) -> League {
+  League.of(
+    [
+      Team { manager: "Ada", budget: 100, roster: ["Ames", "Bell"] },
+      Team { manager: "Ben", budget: 5, roster: ["Cole"] },
+      Team { manager: "Cy", budget: 0, roster: [] },
+    ],
+    fee,
+  )
 }
 
 test "an award swaps the players, charges the bid and sends the winner to the back" {
@@ -19,6 +22,23 @@ test "a manager can spend the whole budget, and no more" {
   expect league.can_pay(Bid { manager: "Ben", player: "Dunn", amount: 5 })
   expect not league.can_pay(Bid { manager: "Ben", player: "Dunn", amount: 6 })
   expect league.can_pay(Bid { manager: "Cy", player: "Dunn", amount: 0 })
+}
+
+test "an award charges its winner the fee, even for a bid of $0" {
+  var league = three_teams(fee: 2)
+  league.award(Bid { manager: "Ada", player: "Dunn", amount: 30 })
+  league.award(Bid { manager: "Ada", player: "Eng", amount: 0 })
+  expect league.budget("Ada") == 66 and league.budget("Ben") == 5
+}
+
+test "a budget has to cover the bid and the fee, however large they are" {
+  league = three_teams(fee: 2)
+  expect league.can_pay(Bid { manager: "Ben", player: "Dunn", amount: 3 })
+  expect not league.can_pay(Bid { manager: "Ben", player: "Dunn", amount: 4 })
+  expect not league.can_pay(Bid { manager: "Cy", player: "Dunn", amount: 0 })
+
+  most = Int.max_value()
+  expect not three_teams(fee: most).can_pay(Bid { manager: "Cy", player: "Dunn", amount: most })
 }
 
 test "managers can drop only their own players" {

@@ -45,7 +45,8 @@ pub type Night {
       or stage_of(@opening, @bids, @winners).has_dropped(@bids[index].manager, player)
   }
 
-  // Managers have paid for their winning bids, and for nothing else.
+  // Managers have paid for their winning bids, each with its fee, and for nothing else.
+  claim @league.fee == @opening.fee
   claim every manager, budget in @opening.budgets {
     @league.budgets.get(manager) is some(left)
       and left == budget - stage_of(@opening, @bids, @winners).spent(manager)

@@ -71,6 +71,22 @@ test "a refused bid doesn't hold its player while it waits" {
   expect night.awards() == [2, 1]
 }
 
+test "a bid that leaves too little for the fee loses to a lower one, and costs nothing" {
+  bids = [bid("Ada", 99, "RB Ames", "RB 1 of Ada"), bid("Ben", 98, "RB Ames")]
+  night = process(League.of(teams(), fee: 2), bids, positions())
+  expect night.awards() == [1] and night.refusals[0] == :over_budget(100)
+  expect night.league.budget("Ada") == 100 and night.league.budget("Ben") == 0
+}
+
+test "a win on a second look pays the fee once, from what the earlier win left" {
+  bids = [bid("Ada", 9, "RB Ames", "K 1 of Ada"), bid("Ada", 2, "K Eng")]
+  enough = process(League.of(teams(budget: 21), fee: 5), bids, positions())
+  expect enough.won_on_second_look(0) and enough.league.budget("Ada") == 0
+
+  short = process(League.of(teams(budget: 20), fee: 5), bids, positions())
+  expect short.awards() == [1] and short.league.budget("Ada") == 13
+}
+
 test "the largest budget can be spent, but only once" {
   most = Int.max_value()
   bids = [

@@ -30,9 +30,10 @@ spec fn priority_after(first: [Text], bids: [Bid], awards: [Int]) -> [Text] {
   before.filter(other => other != bid.manager) + [bid.manager]
 }
 
+// The manager's winning bids, and one fee for each.
 pub spec fn Stage.spent(self, manager: Text) -> Int {
   @awards.sum(index => if @bids.get(index) is some(bid) and bid.manager == manager {
-    bid.amount
+    bid.amount + @opening.fee
   } else {
     0
   })
@@ -55,5 +56,5 @@ pub spec fn Stage.can_award(self, index: Int) -> Bool {
     and (every earlier in @awards { @bids.get(earlier)?.player != bid.player })
     and (bid.drop is none or (bid.drop is some(dropped) and @owner(dropped) == bid.manager))
     and @opening.budgets.get(bid.manager) is some(budget)
-    and bid.amount <= budget - @spent(bid.manager)
+    and bid.amount + @opening.fee <= budget - @spent(bid.manager)
 }
