@@ -1,6 +1,6 @@
 // Finds the bids that ended differently, and traces each to the change of rule that it began with.
 import ./commissioner { Position, Refusal }
-import ./league { Bid }
+import ./league { Bid, Dollars }
 import ./replay { Side, Week }
 import ./season { Season }
 import ./single_pass { legacy_turn }
@@ -53,7 +53,7 @@ spec fn lists_week(found: [Difference], number: Int, week: Week) -> Bool {
 pub fn find(season: Season, weeks: [Week]) -> List<Difference> {
   claim are_differences(result, weeks)
 
-  var tracer = Tracer { positions: season.players, weeks, found: [] }
+  var tracer = Tracer { positions: season.players, fee: season.fee, weeks, found: [] }
   for week in 0..weeks.size { tracer.add_week(week) }
 
   tracer.found
@@ -75,7 +75,12 @@ pub fn changed_bids(week: Week) -> List<Size> {
   changed
 }
 
-type Tracer { positions: read Map<Text, Position>, weeks: [Week], found: List<Difference> }
+type Tracer {
+  positions: read Map<Text, Position>,
+  fee: Dollars,
+  weeks: [Week],
+  found: List<Difference>,
+}
 
 fn Tracer.bid(self, id: BidId) -> read Bid { @weeks[id.week].legacy.bids[id.index] }
 
@@ -240,7 +245,7 @@ fn Tracer.push_toward(self, refusal: Refusal, bid: Bid, awarded: Bid) -> Int {
   match refusal {
     :owned(_) => net_gain(awarded, player => player == bid.player)
     :drop_missing => -net_gain(awarded, player => bid.drop == player)
-    :over_budget(_) => awarded.amount
+    :over_budget(_) => awarded.amount + @fee
     :roster(:full) => net_gain(awarded, _ => true)
     :roster(:too_many(position)) => net_gain(awarded, player => @positions[player] == position)
     :roster(:too_few(position)) => -net_gain(awarded, player => @positions[player] == position)

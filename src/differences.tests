@@ -2,8 +2,8 @@ import random
 import ./helpers { bid, positions, random_bids, teams }
 import ./replay { replay }
 
-fn trace(take weeks: List<List<Bid>>) -> List<Difference> {
-  season = Season(positions(), teams(), weeks)
+fn trace(take weeks: List<List<Bid>>, fee: Dollars = 0) -> List<Difference> {
+  season = Season(positions(), teams(), weeks, fee)
   find(season, replay(season))
 }
 
@@ -74,6 +74,12 @@ test "a win that cost nothing isn't why a budget fell short" {
   bids = [bid("Ben", 0, "RB Bell", "RB Ames")]
   found = trace([tied_week(), bids, [bid("Ben", 96, "WR Dunn", "WR 1 of Ben")]])
   expect found.map(difference => difference.cause)[2..] == [:follows(1), :follows(1)]
+}
+
+test "the fee on a win of $0 can be why a budget fell short" {
+  bids = [bid("Ben", 0, "RB Bell", "RB Ames")]
+  found = trace([tied_week(), bids, [bid("Ben", 90, "WR Dunn", "WR 1 of Ben")]], fee: 2)
+  expect found.map(difference => difference.cause)[2..] == [:follows(1), :follows(2)]
 }
 
 test "a tie for different players changes no result, but can settle a later one" {

@@ -118,7 +118,7 @@ pub fn legacy_nights(season: Season) -> List<Night> {
     }
   }
 
-  var old_league = OldLeague.open(season.players, season.teams, fee: 0)
+  var old_league = OldLeague.open(season.players, season.teams, season.fee)
   var nights = List<Night>()
   for week, bids in season.weeks {
     invariant nights.size == week and are_consecutive(season, nights)
@@ -165,7 +165,7 @@ pub fn audit(
 
   if night.awards() != results.awards { return none }
 
-  reported = League.of(teams) catch _ { return none }
+  reported = League.of(teams, night.league.fee) catch _ { return none }
   if reported == night.league { night } else { none }
 }
 

@@ -14,6 +14,24 @@ test "each processing carries its own league into the next week" {
   expect weeks[1].shadow.refusals[0] == :drop_missing
 }
 
+test "both processings charge the season's fee every week" {
+  weeks = replay(
+    Season(
+      positions(),
+      teams(),
+      [
+        [bid("Ada", 9, "RB Ames", "RB 1 of Ada"), bid("Ben", 5, "RB Ames")],
+        [bid("Ada", 0, "K Eng")],
+      ],
+      fee: 3,
+    )
+  )
+
+  side = each(Side.all)
+  expect weeks.map(week => week.night(side).league.budget("Ada")) == [88, 85]
+  expect weeks[1].night(side).league.budget("Ben") == 100
+}
+
 test "both processings keep every roster legal" (seed: u64) {
   var rng = random.new(seed)
   season = Season(positions(), teams(rng.below(12)), List.filled_by(4, _ => random_bids(edit rng)))
@@ -92,6 +110,15 @@ test "the old module's teams have to be what its awards lead to" {
   )
 
   expect audit(opening, bids, positions(), results, [wrong_ben, team("Cy"), ada]) is none
+}
+
+test "the old module has to charge the fee just once, and only to the winner" {
+  bids = contested_season().weeks[0]
+  results = Results { awards: [0], refusals: [none, :taken(0)] }
+  ada = Team { manager: "Ada", budget: each(95, 93, 91), roster: team("Ada").roster + ["RB Ames"] }
+  ben = team("Ben", budget: each(100, 98))
+  night = audit(League.of(teams(), fee: 2), bids, positions(), results, [ben, team("Cy"), ada])
+  expect (night is not none) == (ada.budget == 93 and ben.budget == 100)
 }
 
 // The old module reports these results, and holds just the teams that they lead to.

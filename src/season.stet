@@ -1,16 +1,17 @@
-// A season's players, opening teams and weekly bids, and its JSON file.
+// A season's players, opening teams, weekly bids and fee, and its JSON file.
 import json { Json }
 import ./commissioner { Commissioner, Position }
-import ./league { Bid, League, Team }
+import ./league { Bid, Dollars, League, Team }
 
 // Every name in a Season has been checked, so other modules can look them up freely.
 pub type Season {
   pub readonly players: Map<Text, Position>,
   pub readonly teams: List<Team>,       // In priority order.
   pub readonly weeks: List<List<Bid>>,  // Each manager's bids are in order of preference.
+  pub readonly fee: Dollars = 0,        // For each winning bid.
 }
 
-Season is Json
+Season is Json { omits_defaults = true }
 
 pub data Invalid { message: Text }
 
@@ -18,8 +19,9 @@ pub fn Season.new(
   take players: Map<Text, Position>,
   take teams: List<Team>,
   take weeks: List<List<Bid>>,
+  fee: Dollars = 0,
 ) -> Season {
-  season = Season { players, teams, weeks }
+  season = Season { players, teams, weeks, fee }
   season.check()
   season
 }
@@ -33,9 +35,9 @@ pub fn Season.read(source: [u8]) -> Season {
 pub fn Season.to_json(self) -> Text { json.pretty(json.encode(self)) }
 
 pub fn Season.opening(self) -> League {
-  claim result.consists_of(@teams)
+  claim result.consists_of(@teams) and result.fee == @fee
 
-  League.of(@teams) catch _ { panic("a season's teams are checked as it's made") }
+  League.of(@teams, @fee) catch _ { panic("a season's teams are checked as it's made") }
 }
 
 // A bid that can't be met is still valid. Under one processing or the other, that's to be expected.

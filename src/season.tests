@@ -43,6 +43,17 @@ test "money can't be negative" {
   expect complaint(`"budget":100`, `"budget":-1`) == "Ada's budget is below zero"
 }
 
+test "the fee is 0 if it's left out, and is written only if there's one" {
+  expect Season.read(`{"players":{},"teams":[],"weeks":[]}`).fee == 0
+  expect not sample().to_json().contains("fee")
+  expect Season.read(Season(positions(), teams(), [], fee: 2).to_json()).fee == 2
+}
+
+test "a fee has to be whole dollars, 0 or more" {
+  fee = each("-1", "1.5", "2.0", "1e1", `"2"`, "null", "true", "99999999999999999999")
+  expect complaint(`"weeks"`, "\"fee\":{fee},\"weeks\"").starts_with(`"fee": `)
+}
+
 test "a misspelled drop isn't ignored, and nor is a player who is listed twice" {
   expect complaint(`"drop"`, `"dorp"`).contains("dorp")
   expect complaint(`"RB Bell":"RB"`, `"RB Ames":"WR"`) == `"players.*": appears twice`
