@@ -7,6 +7,7 @@ import ./league { Bid, Team }
 const example: [u8] = embed "../examples/three-weeks.json"
 const example_report: [u8] = embed "../examples/three-weeks.txt"
 const turned_report: [u8] = embed "../examples/three-weeks-turned.txt"
+const fee_report: [u8] = embed "../examples/three-weeks-fee.txt"
 
 fn with_tool(scene: fn()) {
   scenarios.run(main, autostart: false, files: [("season.json", example)], scene)
@@ -208,6 +209,160 @@ test "with no ties to list, there's no table" with scenarios {
       """)
     expect run_command("ties -", input: `{"players":{},"teams":[],"weeks":[]}`).stdout
       .ends_with("\nListed: 0 of 0.\n")
+  })
+}
+
+// A season's file, with a fee added just as it's spelled here.
+fn with_fee(season: [u8], fee: Str) -> List<u8> {
+  season.replace(`"weeks"`, "\"fee\": {fee}, \"weeks\"")
+}
+
+test "a fee gets a line in the overview and comes off the budgets, unless it's 0" with scenarios {
+  with_tool(() => {
+    expect run_command("replay -", input: with_fee(example, "2"))
+      == CommandResult { stdout: fee_report.utf8_lossy() }
+    expect run_command("replay -", input: with_fee(example, "0"))
+      == CommandResult { stdout: example_report.utf8_lossy() }
+  })
+}
+
+test "the fee is no part of a bid or of a tie's name" with scenarios {
+  season = with_fee(example.replace(`"bid": 95`, `"bid": 89`), "2")
+  with_tool(() => {
+    expect run_command("replay - --manager Ben", input: season) == prints("""
+      Account for Ben
+      ---------------
+      2 claims of yours ended differently. At the end of the season:
+        old: You have $9 left, and only here do you have Bale, Thistle.
+        new: You have $88 left, and only here do you have Bolt, Nettles.
+
+      #2 Week 1, choice 1: $10 for Nettles (RB), dropping Bale
+        old: Lost. Ada bid the same, and when the night began was number 1 in the priority
+             order. You were number 2.
+        new: Won.
+        why: In week 1, Ada and Ben both bid $10 for Nettles. Ada began the night ahead, which
+             is all that the old module looks at. But Ada had since won Quarry and gone to the
+             back, so the new processing put Ben first.
+
+      #5 Week 3, choice 1: $89 for Thistle (WR), dropping Bolt
+        old: Won.
+        new: Lost. When its turn came, you had only $88.
+        why: It follows from #2 (in week 1, Ben gains Nettles and drops Bale). That goes back
+             to the week 1 tie between Ada and Ben.
+      """)
+    expect run_command("ties -", input: season) == prints("""
+      What each tie changes alone
+      ---------------------------
+      Listed: 1 of 1.
+
+       Tie  Changed  Stale  Managers  First week  Players elsewhere  Budgets off
+      1:10        5      1         3           1                  7            3
+      """)
+  })
+}
+
+test "a bid of $0 pays the fee, in a turned league too" with scenarios {
+  season = season_with([
+    [
+      bid("Ada", 1, "Quarry", "Anvil"),
+      bid("Ada", 0, "Nettles", "Acre"),
+      bid("Ben", 0, "Nettles", "Bale"),
+    ],
+  ])
+
+  with_tool(() => {
+    expect run_command("replay - --tie 1:0", input: with_fee(season, "3")) == prints("""
+      Waiver night replayed
+      ---------------------
+      3 managers, 1 week, 3 claims.
+      Each winning claim also costs a fee of $3.
+      Turning only tie 1:0 changes the result of 2 claims.
+
+      How far apart the two leagues are after each week
+      -------------------------------------------------
+      Week  Claims  Changed  Players elsewhere  Budgets off  Priority order
+         1       3        2                  3            2  differs
+
+      What came of the week 1 tie between Ada and Ben
+      -----------------------------------------------
+      In week 1, Ada and Ben both bid $0 for Nettles. Ada began the night ahead, which is all
+      that the old module looks at. But Ada had since won Quarry and gone to the back, so the
+      new processing put Ben first. That changes 2 claims, for 2 managers. Under the new
+      processing:
+
+      #1  week 1    Ada misses Nettles and doesn't drop Acre
+      #2  week 1    Ben gains Nettles and drops Bale
+
+      Account for Ada, with only tie 1:0 turned
+      -----------------------------------------
+      1 claim of yours ended differently. At the end of the season:
+        old: You have $93 left, and only here do you have Nettles.
+        new: You have $96 left, and only here do you have Acre.
+
+      #1 Week 1, choice 2: $0 for Nettles (RB), dropping Acre
+        old: Won.
+        new: Lost. Ben bid the same, and at that moment was number 1 in the priority order.
+             You were number 3.
+        why: In week 1, Ada and Ben both bid $0 for Nettles. Ada began the night ahead, which
+             is all that the old module looks at. But Ada had since won Quarry and gone to the
+             back, so the new processing put Ben first.
+
+      Account for Ben, with only tie 1:0 turned
+      -----------------------------------------
+      1 claim of yours ended differently. At the end of the season:
+        old: You have $100 left, and only here do you have Bale.
+        new: You have $97 left, and only here do you have Nettles.
+
+      #2 Week 1, choice 1: $0 for Nettles (RB), dropping Bale
+        old: Lost. Ada bid the same, and when the night began was number 1 in the priority
+             order. You were number 2.
+        new: Won.
+        why: In week 1, Ada and Ben both bid $0 for Nettles. Ada began the night ahead, which
+             is all that the old module looks at. But Ada had since won Quarry and gone to the
+             back, so the new processing put Ben first.
+
+      Account for Cleo, with only tie 1:0 turned
+      ------------------------------------------
+      Every claim of yours ended the same way.
+      """)
+  })
+}
+
+test "a win on a second look pays the fee, and a lost claim doesn't" with scenarios {
+  season = season_with([
+    [
+      bid("Ada", 20, "Oxbow", "Nettles"),
+      bid("Ada", 10, "Nettles", "Acre"),
+      bid("Ada", 11, "Quarry"),
+      bid("Ben", 12, "Quarry"),
+    ],
+  ])
+
+  with_tool(() => {
+    expect run_command("replay - --manager Ada", input: with_fee(season, "5")) == prints("""
+      Account for Ada
+      ---------------
+      1 claim of yours ended differently. At the end of the season:
+        old: You have $85 left, and only here do you have Nettles.
+        new: You have $60 left, and only here do you have Oxbow.
+
+      #1 Week 1, choice 1: $20 for Oxbow (RB), dropping Nettles
+        old: Lost. When its turn came, Nettles wasn't yours to drop.
+        new: Won on a second look. When its turn came, Nettles wasn't yours to drop.
+        why: In week 1, Ada's bid for Oxbow couldn't be met when its turn came, and the old
+             module never goes back to a claim. The new processing awarded it once Ada had won
+             Nettles.
+      """)
+  })
+}
+
+test "a fee that is negative or isn't whole is refused by name" with scenarios {
+  command = each("replay", "replay --tie 1:10", "ties")
+  with_tool(() => {
+    expect run_command("{command} -", input: with_fee(example, "-1"))
+      == refused(`the season is invalid: "fee": must be at least 0`)
+    expect run_command("{command} -", input: with_fee(example, "1.5"))
+      == refused(`the season is invalid: "fee": must be a whole number`)
   })
 }
 

@@ -13,6 +13,7 @@ pub fn overview(comparison: Comparison) -> Text {
     season.weeks.sum(bids => bids.size).with_noun("claim"),
   ]
 
+  fee = if season.fee > 0 { "Each winning claim also costs a fee of ${season.fee}.\n" } else { "" }
   change = if comparison.turned_tie is some(tie) {
     "Turning only tie {tie}"
   } else {
@@ -22,6 +23,7 @@ pub fn overview(comparison: Comparison) -> Text {
   var sections: List<Text> = [
     heading("Waiver night replayed")
       + "{counts.join(", ")}.\n"
+      + fee
       + "{change} changes the result of {comparison.differences.size.with_noun("claim")}.\n",
     heading("How far apart the two leagues are after each week") + drift_table(comparison),
   ]
