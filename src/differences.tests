@@ -1,5 +1,5 @@
 import random
-import ./helpers { bid, positions, random_bids, teams }
+import ./helpers { bid, positions, random_bids, seasons_with_fees, teams }
 import ./replay { replay }
 
 fn trace(take weeks: List<List<Bid>>, fee: Dollars = 0) -> List<Difference> {
@@ -223,4 +223,15 @@ fn check_tie(week: Week, tie: Tie) {
 
 test "every changed result is listed once, with a cause that came before it" (seed: u64) {
   check_random_season(seed)
+}
+
+test "a fee leads to the same differences as adding it to every bid by hand" (seed: u64) {
+  for season in seasons_with_fees(seed) {
+    raised = season.weeks.map(bids => {
+      bids.map(offer => Bid { ..offer, amount: offer.amount + season.fee })
+    })
+
+    by_hand = Season(season.players, season.teams, raised)
+    expect find(season, replay(season)) == find(by_hand, replay(by_hand))
+  }
 }

@@ -44,16 +44,28 @@ fn pick(edit rng: random.Rng, names: [Text]) -> Text { names[rng.below(names.siz
 
 pub fn drawn_seasons(seed: u64) -> List<Season> {
   [random_season(seed), tangled_season(seed), delayed_season(seed), waiting_season(seed)]
+    + seasons_with_fees(seed)
 }
 
-fn random_season(seed: u64) -> Season {
+// The last two have budgets of $100, which it takes a larger fee to use up.
+pub fn seasons_with_fees(seed: u64) -> List<Season> {
+  (small, large) = (1 + Int(seed % 3), 1 + Int(seed % 25))
+  [
+    random_season(seed, small),
+    tangled_season(seed, small),
+    delayed_season(seed, large),
+    waiting_season(seed, large),
+  ]
+}
+
+fn random_season(seed: u64, fee: Dollars = 0) -> Season {
   var rng = random.new(seed)
-  Season(positions(), teams(rng.below(20)), List.filled_by(6, _ => random_bids(edit rng)))
+  Season(positions(), teams(rng.below(20)), List.filled_by(6, _ => random_bids(edit rng)), fee)
 }
 
 // Most of `random_season`'s later bids are hopeless. Here each one suits one of the two leagues as
 // its week opens, or depends on another of that night's bids, so that differences pile up.
-fn tangled_season(seed: u64) -> Season {
+fn tangled_season(seed: u64, fee: Dollars = 0) -> Season {
   var rng = random.new(seed)
   players = positions()
   budget_limit = if rng.chance(0.5) { 8 } else { 40 }
@@ -70,18 +82,18 @@ fn tangled_season(seed: u64) -> Season {
       bids.push(bid(own.manager, rng.below(3), pick(edit rng, unowned), drop))
     }
 
-    legacy = model_night(:legacy, legacy, bids, players).closing
-    shadow = model_night(:shadow, shadow, bids, players).closing
+    legacy = model_night(:legacy, legacy, bids, players, fee).closing
+    shadow = model_night(:shadow, shadow, bids, players, fee).closing
     weeks.push(bids)
   }
 
-  Season(players, opening, weeks)
+  Season(players, opening, weeks, fee)
 }
 
 // It's rare for a bid to win under both processings, but only on a second look under the new one.
 // So this opens with a tie that gives Ames to Ben in the new league, where he holds up Ben's bid
 // for Bell. The later weeks vary the bids that could depend on that.
-fn delayed_season(seed: u64) -> Season {
+fn delayed_season(seed: u64, fee: Dollars = 0) -> Season {
   var rng = random.new(seed)
   var weeks: List<List<Bid>> = [
     [bid("Ada", 9, "WR Cole", "WR 1 of Ada"), bid("Ada", 5, "RB Ames"), bid("Ben", 5, "RB Ames")],
@@ -111,24 +123,24 @@ fn delayed_season(seed: u64) -> Season {
     weeks.push(bids)
   }
 
-  Season(positions(), teams(), weeks)
+  Season(positions(), teams(), weeks, fee)
 }
 
 // It's rare, too, for several bids to wait on one win. Here every manager's do, in one of the two
 // leagues.
-fn waiting_season(seed: u64) -> Season {
+fn waiting_season(seed: u64, fee: Dollars = 0) -> Season {
   var rng = random.new(seed)
   players = positions()
   var legacy = teams(), shadow = teams(), weeks = List<List<Bid>>()
   for _ in 0..3 {
     seen = if rng.chance(0.5) { legacy } else { shadow }
-    bids = seen.flat_map(own => waiting_bids(edit rng, seen, own, players))
-    legacy = model_night(:legacy, legacy, bids, players).closing
-    shadow = model_night(:shadow, shadow, bids, players).closing
+    bids = seen.flat_map(own => waiting_bids(edit rng, seen, own, players, fee))
+    legacy = model_night(:legacy, legacy, bids, players, fee).closing
+    shadow = model_night(:shadow, shadow, bids, players, fee).closing
     weeks.push(bids)
   }
 
-  Season(players, teams(), weeks)
+  Season(players, teams(), weeks, fee)
 }
 
 // A bid of $0, and up to five that can't be met until it has won.
@@ -137,17 +149,19 @@ fn waiting_bids(
   before: [Team],
   own: Team,
   players: Map<Text, Position>,
+  fee: Dollars,
 ) -> List<Bid> {
   unowned = players.keys().filter(player => owner_in(before, player) is none)
   lowest = bid(own.manager, 0, pick(edit rng, unowned), pick(edit rng, own.roster))
-  after = model_night(:shadow, before, [lowest], players).closing
+  after = model_night(:shadow, before, [lowest], players, fee).closing
   tries = List.filled_by(40, _ => {
     drop = pick(edit rng, own.roster + [lowest.player])
     bid(own.manager, rng.below(3), pick(edit rng, unowned), drop)
   })
 
   waiting = tries.filter(offer => {
-    team_refusal(before, offer, players) is not none and team_refusal(after, offer, players) is none
+    team_refusal(before, offer, players, fee) is not none
+      and team_refusal(after, offer, players, fee) is none
   })
 
   waiting.first_items(5) + [lowest]

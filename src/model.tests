@@ -107,7 +107,7 @@ pub fn model_season(season: Season, side: Side, turned: TieId? = none) -> List<M
   for week, bids in season.weeks {
     opening = nights.last()?.closing else season.teams
     turned_amount: Int? = if turned is some(tie) and tie.week == week { tie.amount } else { none }
-    night = model_night(side, opening, bids, season.players, turned_amount)
+    night = model_night(side, opening, bids, season.players, season.fee, turned_amount)
     nights.push(night)
   }
 
@@ -119,6 +119,7 @@ pub fn model_night(
   opening: [Team],
   bids: [Bid],
   positions: Map<Text, Position>,
+  fee: Int = 0,
   turned_amount: Int? = none,
 ) -> ModelNight {
   var night = ModelNight { opening, turns: [], closing: opening }
@@ -136,8 +137,8 @@ pub fn model_night(
     waiting.retain(other => other != index)
 
     before = night.closing
-    refusal = night.refusal(bids, bids[index], positions)
-    after = if refusal is none { after_award(before, bids[index]) } else { before }
+    refusal = night.refusal(bids, bids[index], positions, fee)
+    after = if refusal is none { after_award(before, bids[index], fee) } else { before }
     night.turns.push(Turn { index, refusal, before, after })
     night.closing = after
     if refusal is none and side is :shadow {
@@ -146,28 +147,34 @@ pub fn model_night(
   }
 }
 
-fn ModelNight.refusal(self, bids: [Bid], bid: Bid, positions: Map<Text, Position>) -> Refusal? {
+fn ModelNight.refusal(
+  self,
+  bids: [Bid],
+  bid: Bid,
+  positions: Map<Text, Position>,
+  fee: Int,
+) -> Refusal? {
   if owner_in(@opening, bid.player) is some(owner) { return :owned(owner) }
   for winner in @awards() {
     if bids[winner].player == bid.player { return :taken(winner) }
   }
 
-  team_refusal(@closing, bid, positions)
+  team_refusal(@closing, bid, positions, fee)
 }
 
 // What stops a bid for a player who is free.
-pub fn team_refusal(teams: [Team], bid: Bid, positions: Map<Text, Position>) -> Refusal? {
+pub fn team_refusal(teams: [Team], bid: Bid, positions: Map<Text, Position>, fee: Int) -> Refusal? {
   team = team_in(teams, bid.manager)
   if bid.drop is some(dropped) and not team.roster.has(dropped) { return :drop_missing }
-  if bid.amount > team.budget { return :over_budget(team.budget) }
-  roster = team_in(after_award(teams, bid), bid.manager).roster
+  if bid.amount + fee > team.budget { return :over_budget(team.budget) }
+  roster = team_in(after_award(teams, bid, fee), bid.manager).roster
   :roster(try model_fault(roster.map(player => positions[player])))
 }
 
-fn after_award(teams: [Team], bid: Bid) -> List<Team> {
+fn after_award(teams: [Team], bid: Bid, fee: Int) -> List<Team> {
   var after = copy teams
   var winner = after.remove(place_in(teams, bid.manager))
-  winner.budget -= bid.amount
+  winner.budget -= bid.amount + fee
   winner.roster.retain(player => bid.drop != player)
   winner.roster.push(bid.player)
   after + [winner]

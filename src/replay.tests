@@ -55,7 +55,7 @@ fn check_against_model(season: Season) {
     for week, expected in model_season(season, side) {
       night = weeks[week].night(side)
       expect night.awards() == expected.awards()
-      expect night.league == League.of(expected.closing)
+      expect night.league == League.of(expected.closing, season.fee)
       for index in 0..night.bids.size {
         expect night.refusals.get(index) == expected.first_turn(index).refusal
       }

@@ -166,7 +166,8 @@ fn player_waited_for(model: Model, id: BidId) -> Text {
   night = model.shadow[id.week]
   award = night.turns[..night.time_of_win(id.index)].last_where(turn => {
     turn.refusal is none
-      and team_refusal(turn.before, model.bid(id), model.season.players) is not none
+      and team_refusal(turn.before, model.bid(id), model.season.players, model.season.fee)
+        is not none
   }) else panic("it didn't wait")
 
   model.season.weeks[id.week][award.index].player
@@ -248,8 +249,14 @@ test "every number and link in the overview is the true one" (seed: u64) {
       none => "The new processing"
     }
 
+    fee = if season.fee == 0 {
+      ""
+    } else {
+      " Each winning claim also costs a fee of ${season.fee}."
+    }
+
     expected = "Waiver night replayed 3 managers, {season.weeks.size} weeks, "
-      + "{model.ids().size.with_noun("claim")}. {change} changes the result of "
+      + "{model.ids().size.with_noun("claim")}.{fee} {change} changes the result of "
       + "{model.changed().size.with_noun("claim")}. How far apart the two leagues are after each "
       + "week Week Claims Changed Players elsewhere Budgets off Priority order "
       + List.filled_by(season.weeks.size, week => true_drift(model, week)).join(" ")

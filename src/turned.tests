@@ -63,7 +63,8 @@ test "each tie's turned league matches the model in every award, reason and team
       weeks = replay_turned(season, nights, tie)
       for week, expected in model_season(season, :legacy, tie) {
         night = weeks[week].shadow
-        expect night.awards() == expected.awards() and night.league == League.of(expected.closing)
+        expect night.awards() == expected.awards()
+          and night.league == League.of(expected.closing, season.fee)
         for turn in expected.turns { expect night.refusals.get(turn.index) == turn.refusal }
       }
     }
