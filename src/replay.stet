@@ -6,6 +6,7 @@ import ./processing
 import ./roster_check { RosterRule }
 import ./season { Season }
 import ./single_pass
+import ./stage { Stage }
 
 // `legacy` is the old Python module, and `shadow` is the new processing or a turned league.
 pub table Side | label: Str {
@@ -43,11 +44,12 @@ pub spec fn Week.ends_differently(self, index: Int) -> Bool {
 // In this week, counted from 0, the old module broke a rule that both processings have to keep.
 pub data RuleBroken { week: Size }
 
-// Each night has its week's bids. The first opens with the season's teams, and each other with the
-// league that the night before it left.
+// Each night has its week's bids and the season's fee. The first opens with the season's teams, and
+// each other with the league that the night before it left.
 pub spec fn are_consecutive(season: Season, nights: [Night]) -> Bool {
   nights.size <= season.weeks.size and every number, night in nights {
     night.bids == season.weeks[number]
+      and night.opening.fee == season.fee
       and if number == 0 {
         night.opening.consists_of(season.teams)
       } else {
@@ -185,6 +187,41 @@ pub proof fn money_goes_only_on_winning_bids(
 
   if weeks.size > 1 {
     money_goes_only_on_winning_bids(season, weeks[..weeks.size - 1], side, team)
+  }
+}
+
+// Each night, a budget falls by its manager's winning bids, and by the season's fee once for each.
+pub proof fn each_win_pays_the_fee_once(
+  season: Season,
+  weeks: [Week],
+  side: Side,
+  number: Size,
+  manager: Text,
+) {
+  require is_carried_over(season, weeks, side), number < weeks.size
+
+  spec night = weeks[number].night(side)
+  spec wins = night.awards_to(manager)
+  claim wins.all_distinct(index => index)
+  claim if night.opening.budgets.get(manager) is some(budget) {
+    night.league.budgets.get(manager) is some(left)
+      and left == budget - wins.sum(index => night.bids[index].amount) - wins.size * season.fee
+  }
+
+  prove night.awards().all_distinct(index => index)
+  prove night.opening.fee == season.fee
+  spent_is_bids_and_fees(night, night.awards(), manager)
+}
+
+proof fn spent_is_bids_and_fees(night: Night, awards: [Size], manager: Text) {
+  require every index in awards { index < night.bids.size }
+
+  spec wins = awards.filter(index => night.bids[index].manager == manager)
+  claim Stage { ..night.stage(), awards }.spent(manager)
+    == wins.sum(index => night.bids[index].amount) + wins.size * night.opening.fee
+
+  if not awards.is_empty() {
+    spent_is_bids_and_fees(night, awards[..awards.size - 1], manager)
   }
 }
 
