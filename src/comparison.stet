@@ -78,11 +78,12 @@ pub fn Comparison.differences_of(self, manager: Str) -> List<Size> {
 
   var positions = List<Size>()
   for position, difference in @differences {
-    // So far, only the manager's differences are listed, and all of them are.
+    // So far, only the manager's differences are listed.
     invariant every listed in positions {
       listed < position and @bid(@differences[listed].id).manager == manager
     }
 
+    // And all of them are.
     invariant every done in 0..position {
       if @bid(@differences[done].id).manager == manager { positions.has(done) }
     }

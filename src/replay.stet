@@ -209,7 +209,6 @@ pub proof fn each_win_pays_the_fee_once(
   }
 
   prove night.awards().all_distinct(index => index)
-  prove night.opening.fee == season.fee
   spent_is_bids_and_fees(night, night.awards(), manager)
 }
 
