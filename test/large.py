@@ -26,10 +26,10 @@ def random_claim():
 
 
 weeks = [[random_claim() for _ in range(CLAIMS_PER_WEEK)] for _ in range(WEEKS)]
-season = json.dumps({"players": players, "teams": teams, "weeks": weeks})
 
 
-def run(*args):
+def run(*args, **fields):
+    season = json.dumps({"players": players, "teams": teams, "weeks": weeks, **fields})
     return subprocess.run(
         [os.environ["PROGRAM"], *args, "-"], input=season, stdout=subprocess.PIPE, text=True, check=True
     ).stdout
@@ -45,6 +45,7 @@ def count_changes(report):
 
 
 assert count_changes(run("replay")) > 0
+assert count_changes(run("replay", fee=5)) > 0
 
 ranking = run("ties").splitlines()
 rows = [line.split() for line in ranking[5:]]
