@@ -43,6 +43,12 @@ from standard input. The teams are in priority order, each manager's claims for 
 of preference, and bids are whole dollars. A roster holds at most 10 players: 2 to 4 each at RB and
 WR, and 1 or 2 each at QB, TE and K.
 
+A season may have a `"fee"` beside its players, teams and weeks. It's whole dollars, 0 or more, and is
+0 if left out. Each winning claim then costs its bid and the fee, in the old, the new and any turned
+league, and a claim can't be met unless the budget covers both. Reports show bids as they were made,
+and budgets after fees. [examples/three-weeks-fee.txt](examples/three-weeks-fee.txt) is the example's
+report with `"fee": 2`. Invented seasons have no fee.
+
 It exits with 0 whether or not the results differ, 1 if the old module breaks a league rule, 2 for
 a wrong option, season or tie, 3 if output was lost, and 141 if its reader went away.
 
@@ -79,7 +85,7 @@ These hold for every season, under both processings and in every turned league:
   the league that the same processing left the week before.
 - No player is on two rosters.
 - No budget goes below zero. Managers pay for their winning claims and nothing else, each night and
-  over the season.
+  over the season. Each win costs its bid and the season's fee, once.
 - A manager loses a player only if a winning claim of theirs named him as its drop.
 - No award leaves its winner with a roster that the commissioner's checks refuse.
 
@@ -87,7 +93,7 @@ Under the new processing:
 
 - Every award of a night goes to the highest bid that can be met with the rosters and budgets of
   that moment. Among equal bids it goes to the manager who is ahead at that moment, and then by that
-  manager's ranking. The winner moves to the back.
+  manager's ranking. The winner moves to the back. To be met, a bid has to leave enough for the fee.
 - A night ends only when no claim can be met. It takes at most one round for each claim, and one
   more.
 
@@ -124,7 +130,7 @@ Of `ties`, three steps are proved, and the list that it prints is only tested:
 
 Drawn seasons, of three managers and up to six weeks, are compared with a slow model of both
 processings that has its own roster rules (src/model.tests). So is the turned league of each of their
-ties. That covers:
+ties. Half of the seasons have a fee. That covers:
 
 - The old module's choice of winners, and the reason that either processing gives for a refusal.
 - Each cause. The difference that a claim "follows from" is the latest one that took its player, or
@@ -142,4 +148,4 @@ These are tested in other ways:
 
 - The roster checks, for every roster with up to five players at each position, in order and shuffled.
 - That the command prints every manager's account.
-- Reading a season's file, and inventing one.
+- Reading a season's file, with its fee, and inventing one.
