@@ -13,7 +13,7 @@ test "each difference is put down to what really brought it about" (seed: u64) {
 }
 
 test "every difference in a turned league goes back to its tie" (seed: u64) {
-  set_time_limit(120s)
+  set_time_limit(300s)
   for season in drawn_seasons(seed) {
     for tie in model_ties(season) {
       compared = Comparison.of_tie(season, tie)

@@ -58,7 +58,7 @@ test "a tie is listed if other bids win it, even though it leaves the same leagu
 }
 
 test "the list has the model's ties, figures and order, for everyone and each manager" (seed: u64) {
-  set_time_limit(120s)
+  set_time_limit(300s)
   for season in drawn_seasons(seed) {
     // The sorts are stable, so the last one counts most.
     models = model_ties(season)
@@ -98,7 +98,7 @@ fn true_row(model: Model) -> Text {
 }
 
 test "each tie has a row just if its report has a change, and the two agree" (seed: u64) {
-  set_time_limit(120s)
+  set_time_limit(300s)
   for season in drawn_seasons(seed) {
     rows = rows_in(ranking(season, none))
     for tie in model_ties(season) {

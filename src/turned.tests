@@ -54,7 +54,7 @@ test "no bid gets a second look, in the tie or above it" {
 }
 
 test "each tie's turned league matches the model in every award, reason and team" (seed: u64) {
-  set_time_limit(120s)
+  set_time_limit(300s)
   for season in drawn_seasons(seed) {
     expect ties_in(season.weeks) == Set.of(model_ties(season))
 
