@@ -79,52 +79,55 @@ league's figures.
 
 ## What's proved
 
-These hold for every season, under both processings and in every turned league:
+These hold for every season, in the old league, the new one and every turned one. In the old league,
+that's because the Python's answers are checked on every run.
 
-- Each week is run on that week's bids. The first opens with the season's teams, and each other with
-  the league that the same processing left the week before.
+- Each week is run on that week's bids. A league starts with the season's teams, and opens each later
+  week as it ended the one before.
 - No player is on two rosters.
-- No budget goes below zero. Managers pay for their winning claims and nothing else, each night and
-  over the season. Each win costs its bid and the season's fee, once.
+- No budget goes below zero. Each winning claim costs its bid and the season's fee, once, and managers
+  pay for nothing else.
 - A manager loses a player only if a winning claim of theirs named him as its drop.
 - No award leaves its winner with a roster that the commissioner's checks refuse.
 
 Under the new processing:
 
-- Every award of a night goes to the highest bid that can be met with the rosters and budgets of
-  that moment. Among equal bids it goes to the manager who is ahead at that moment, and then by that
-  manager's ranking. The winner moves to the back. To be met, a bid has to leave enough for the fee.
-- A night ends only when no claim can be met. It takes at most one round for each claim, and one
-  more.
+- Every award goes to the highest bid that can be met at that moment. Among equal bids it goes to the
+  manager who is ahead at that moment, and then by that manager's ranking. The winner moves to the back.
+- A night ends only when no claim can be met.
+
+A claim *can be met* if nobody has owned its player at any time that night, its drop is the manager's,
+the budget covers the bid and the fee, and the checks pass the roster that it would leave. So a player
+who is dropped can't be claimed until the next week.
 
 In a turned league:
 
-- The weeks before the tie are the old module's. On the tie's night, so are the awards above its
-  amount, in the same order.
+- Every award before the tie is the old module's, in the same order. Who wins from the tie on is only
+  tested.
 
-And in the report, with or without `--tie`:
+In the reports:
 
-- A manager's account ends with one entry for each claim of theirs that ended differently, and for
-  no other, or else says that there were none. What an entry says is only tested.
-
-Of `ties`, three steps are proved, and the list that it prints is only tested:
-
-- It finds all of a season's ties, and nothing else.
-- A turned season that it runs gives a row just if a claim ends differently, and the row's managers
-  are just those with such a claim.
-- Sorting puts the rows in the order above and, without `--manager`, loses none.
+- The claims picked for a manager's account are just those of theirs that win in one league and lose in
+  the other, each once. That holds with `--tie` too.
+- `ties` finds all of a season's ties, and nothing else.
+- When `ties` replays a season with a tie turned, it makes a row just if a claim ends differently, and
+  the row's managers are just those with such a claim. Its other figures, and which ties it can skip
+  without a replay, are only tested.
+- The rows are sorted in the order given above. Without `--manager`, sorting loses none.
 
 ### Where the proofs stop
 
-- **Nothing is proved about the Python.** Under the old processing, the rules are checked on every
-  run. Each of its nights is repeated in the proved code, and its winners, its reasons for refusals
-  and the teams that it holds all have to match. If not, there's no report and no invented season.
-  That this check uses the old order, and finds the right reasons, is only tested.
-- **The rules about roster checks, and about what can be met, assume one thing:** that whether Python
-  passes a roster depends only on how many players it has at each position. They then hold whatever
-  its limits are.
-- **The proofs are about runs that finish.** They don't rule out a panic, a call to Python that never
-  returns, or an endless search for a cause.
+- **Reading a season and writing a report are only tested.** That includes every reason and cause that
+  a report gives, the budgets and players that it prints, and that it prints nothing extra.
+- **Nothing is proved about the Python.** Each of its nights is repeated in the proved code, and its
+  winners, its reasons for refusals and the teams that it holds all have to match. If not, there's no
+  report and no invented season. That this check uses the old order, and finds the right reasons, is
+  only tested.
+- **Python's roster checks are trusted.** The proofs assume that whether a roster passes depends only
+  on how many players it has at each position. They hold whatever the limits are, so that the limits
+  are the ones given above is only tested.
+- **The proofs are about runs that finish.** The new processing can't go on awarding for ever. But
+  they don't rule out a crash, a call to Python that never returns, or an endless search for a cause.
 
 ## What's only tested
 
