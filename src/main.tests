@@ -356,6 +356,40 @@ test "a win on a second look pays the fee, and a lost claim doesn't" with scenar
   })
 }
 
+// The example's first week. Nettles goes to Ada in the old league, and to Ben in the new.
+fn tie_for_nettles() -> List<Bid> { Season.read(example).weeks[0] }
+
+const reports = embed "../test/reports/"
+
+fn prints_report(file: Str) -> CommandResult {
+  (_, text) = reports.first_where(((name, _)) => name == file) else panic("there's no such report")
+  CommandResult { stdout: text.utf8_lossy() }
+}
+
+test "a short budget isn't blamed on a tie that saved the manager money" with scenarios {
+  with_tool(() => {
+    expect run_command("replay --seed 1 --manager Femi") == prints_report("seed-1-femi.txt")
+  })
+}
+
+test "a short budget follows from the costlier origin, or the later of equals" with scenarios {
+  // The tie costs Ben $10. The second look costs him this bid, and saves him $18.
+  (amount, file) = each((20, "costlier-tie.txt"), (28, "equal-costs.txt"))
+  season = season_with([
+    tie_for_nettles(),
+    [
+      bid("Ben", amount, "Oxbow", "Thistle"),
+      bid("Ben", 19, "Thistle"),
+      bid("Ben", 18, "Vetch", "Thistle"),
+    ],
+    [bid("Ben", 60, "Yarrow")],
+  ])
+
+  with_tool(() => {
+    expect run_command("replay - --manager Ben", input: season) == prints_report(file)
+  })
+}
+
 test "a fee that is negative or isn't whole is refused by name" with scenarios {
   command = each("replay", "replay --tie 1:10", "ties")
   with_tool(() => {
