@@ -2,7 +2,7 @@
 import random
 import ./commissioner { Position }
 import ./league { Bid, Dollars, Team }
-import ./model { model_night, owner_in, team_refusal }
+import ./model { Model, model_night, owner_in, team_in, team_refusal }
 import ./season { Season }
 
 // The roster has one free spot, room for one more running back, and no kicker to spare.
@@ -56,6 +56,25 @@ pub fn seasons_with_fees(seed: u64) -> List<Season> {
     delayed_season(seed, large),
     waiting_season(seed, large),
   ]
+}
+
+// The drawn seasons, each with one more week, in which managers bid all that they could pay in the
+// league where they're richer. So every budget that differs is short in the other.
+pub fn spending_seasons(seed: u64) -> List<Season> {
+  drawn_seasons(seed).map(season => {
+    model = Model.of(season)
+    last_week = season.weeks.size - 1
+    var players = copy season.players, bids = List<Bid>()
+    for legacy in model.legacy[last_week].closing {
+      shadow = team_in(model.shadow[last_week].closing, legacy.manager)
+      amount = Dollars.of(max(legacy.budget, shadow.budget) - season.fee) else continue
+      drop = legacy.roster.first_where(player => shadow.roster.has(player)) else continue
+      players["Spare for {drop}"] = season.players[drop]
+      bids.push(bid(legacy.manager, amount, "Spare for {drop}", drop))
+    }
+
+    Season(players, season.teams, season.weeks + [bids], season.fee)
+  })
 }
 
 fn random_season(seed: u64, fee: Dollars = 0) -> Season {

@@ -84,6 +84,18 @@ pub fn Model.first_turn(self, side: Side, id: BidId) -> read Turn {
   @night(side, id.week).first_turn(id.index)
 }
 
+// What one bid had taken from the budget of another's manager, by the time of the other's turn.
+pub fn Model.paid_by_turn(self, side: Side, award: BidId, id: BidId) -> Int {
+  if award.week > id.week { return 0 }
+
+  night = @night(side, award.week)
+  end = if award.week == id.week { night.time_of(id.index) } else { night.turns.size }
+  manager = @bid(id).manager
+  night.turns[..end]
+    .filter(turn => turn.index == award.index)
+    .sum(turn => team_in(turn.before, manager).budget - team_in(turn.after, manager).budget)
+}
+
 // The processings under which this bid won.
 pub fn Model.winners(self, id: BidId) -> List<Side> {
   Side.all.filter(side => @night(side, id.week).awards().has(id.index))
