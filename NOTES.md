@@ -29,6 +29,7 @@ These hold in a turned league too, except for 4 and 6.
 13. The fee isn't part of a bid. It changes neither the order of claims, the bids that a report shows
     nor a tie's name. Every budget that a report shows or counts is after fees.
 14. A season with a fee of 0 gets the same answers as one with no fee, and neither mentions a fee.
+15. My short budget is never blamed on an origin that had saved me money, or cost me none.
 
 ## Other rules that a user would notice
 - The highest bid always goes first, and rank orders only a manager's own equal bids. So a second
@@ -48,9 +49,11 @@ These hold in a turned league too, except for 4 and 6.
 - The priority order carries over from week to week, and is never reset.
 - A claim that is waiting for a second look doesn't hold its player against lower bids.
 - The reason given for a lost claim is the one that applied when its turn first came.
-- Where several earlier differences contributed to one, the account names the latest. A tie that the
-  new rule turned round that night counts as a fresh origin, even if earlier differences set the
-  scene for it.
+- Where several earlier differences contributed to one, the account names the latest, except for a
+  short budget. A tie that the new rule turned round that night counts as a fresh origin, even if
+  earlier differences set the scene for it.
+- In README.md's rule for a short budget, one win is later than another if it was awarded later in the
+  short league. After a second look, that may be the one with the lower number in the report.
 - Where either of two causes was enough, the account names the earlier. If a manager opens the night
   behind in the new league alone, a lost tie is put down to that, even if a win that night would have
   sent them back anyway.
@@ -60,7 +63,7 @@ These hold in a turned league too, except for 4 and 6.
 - A tie is given as the cause only if the two bids were taken in opposite orders. If an equal bid
   had its turn first under both and was refused under one, the other follows from that refusal.
 - A claim that won under both, but only on a second look under the new, can change a later claim.
-  The account then names the difference that held it up.
+  The account then names the difference that held it up. It's never why a budget fell short.
 - Two equal bids for different players can change the priority order without changing any result.
   That shows in the weekly table, and is explained only if it later settles a tie.
 - A season is refused if it has an unknown field, player or manager, an illegal opening roster, or a

@@ -52,6 +52,18 @@ report with `"fee": 2`. Invented seasons have no fee.
 It exits with 0 whether or not the results differ, 1 if the old module breaks a league rule, 2 for
 a wrong option, season or tie, 3 if output was lost, and 141 if its reader went away.
 
+## Why a budget fell short
+
+Many differences can add up to a short budget, and an account names one. It takes the manager's changed
+claims that had been paid for when the claim's turn came. For each *origin*, the tie or second look that
+heads a "What came of" section, it adds up what they cost in the league where the budget fell short,
+less what they cost in the other, fees included. The claim follows from the costliest origin's latest
+win that took money in the short league. If origins cost the same, it takes the one whose win is later.
+
+So the origin that's named had always cost the manager money. But no rule is always right here, and this
+one only adds up. It doesn't replay the season without that origin, so the claim might have fallen short
+anyway, and a cheaper origin might have been enough. `ties` shows what each tie changes alone.
+
 ## Turning one tie
 
 A tie is all of a week's claims at one amount, if at least two managers made them, whichever players
@@ -137,9 +149,11 @@ ties. Half of the seasons have a fee. That covers:
 
 - The old module's choice of winners, and the reason that either processing gives for a refusal.
 - Each cause. The difference that a claim "follows from" is the latest one that took its player, or
-  that moved the budget, roster, ownership or priority order toward its loss. Where a delayed win
+  that moved the roster, ownership or priority order toward its loss. Where a delayed win
   did that, it's the difference that held that win up. A second look is named only if the wait eased
   what stopped the claim under the old module.
+- The rule for a short budget and, apart from that rule, that the origin named had cost the manager
+  money.
 - Each sentence of an account and of the overview, with its places, amounts and players, such as
   whom a manager misses or drops, and which win a second look waited for.
 - A turned league's winners and reasons from its tie on, and that every difference goes back to that

@@ -3,13 +3,18 @@
 import ./commissioner { Refusal }
 import ./comparison { Comparison }
 import ./differences { BidId, Difference, Tie }
-import ./helpers { drawn_seasons }
+import ./helpers { drawn_seasons, spending_seasons }
 import ./league { Bid, Team }
 import ./model { Model, model_ties, owner_in, place_in, team_in }
 import ./replay { Side }
 
 test "each difference is put down to what really brought it about" (seed: u64) {
   for season in drawn_seasons(seed) { check_causes(Comparison.of(season)) }
+}
+
+test "a short budget is put down to the origin that had cost most" (seed: u64) {
+  set_time_limit(120s)
+  for season in spending_seasons(seed) { check_causes(Comparison.of(season)) }
 }
 
 test "every difference in a turned league goes back to its tie" (seed: u64) {
@@ -41,7 +46,7 @@ fn check_causes(compared: Comparison) {
       :follows(earlier) | :follows_in_priority(earlier) => expect origin == found[earlier].origin
     }
 
-    match expected_cause(model, id, won_under) {
+    match expected_cause(model, found, id, won_under) {
       :second_look => expect cause == :rule(:second_look(id))
       :tie_break(tie) => expect cause == :rule(:tie_break(tie))
       :award(award) => expect cause is :follows(earlier) and found[earlier].id == award
@@ -52,10 +57,15 @@ fn check_causes(compared: Comparison) {
 
 type Expected = second_look | tie_break(Tie) | award(BidId) | order(BidId)
 
-fn expected_cause(model: Model, id: BidId, won_under: Side) -> Expected {
+// It takes the origins of earlier differences from `found`, where they've been checked.
+fn expected_cause(model: Model, found: [Difference], id: BidId, won_under: Side) -> Expected {
+  lost_under = won_under.other()
+  if model.first_turn(lost_under, id).refusal is some(:over_budget(_)) {
+    return :award(costliest_win(model, found, id, lost_under))
+  }
+
   if won_under is :shadow and waiting_eased_old_refusal(model, id) { return :second_look }
 
-  lost_under = won_under.other()
   some(:taken(index)) = model.first_turn(lost_under, id).refusal
     else return :award(award_behind_refusal(model, id, lost_under))
 
@@ -69,6 +79,27 @@ fn expected_cause(model: Model, id: BidId, won_under: Side) -> Expected {
   } else {
     cause_of_swap(model, rival, id)
   }
+}
+
+// Of the wins that had taken money in the short league, the latest from a costliest origin.
+fn costliest_win(model: Model, found: [Difference], id: BidId, short: Side) -> BidId {
+  costs = Map.of(found, difference => {
+    cost = found.filter(other => other.origin == difference.origin).sum(other => {
+      model.paid_by_turn(short, other.id, id) - model.paid_by_turn(short.other(), other.id, id)
+    })
+
+    (difference.id, cost)
+  })
+
+  highest = costs.values().max() else panic("nothing differs")
+  for week in reverse 0..=id.week {
+    for index in model.night(short, week).awards().reversed() {
+      win = BidId { week, index }
+      if costs.get(win) == highest and model.paid_by_turn(short, win, id) > 0 { return win }
+    }
+  }
+
+  panic("nothing explains the budget")
 }
 
 // Going back to a bid would help the old module only if the wait eases what stopped it there.
@@ -88,11 +119,10 @@ fn pressure(model: Model, teams: [Team], refusal: Refusal, bid: Bid) -> Int {
   match refusal {
     :owned(_) => if owner_in(teams, bid.player) is none { 0 } else { 1 }
     :drop_missing => -team.roster.count(player => bid.drop == player)
-    :over_budget(_) => -team.budget
     :roster(:full) => positions.size
     :roster(:too_many(position)) => positions.count(other => other == position)
     :roster(:too_few(position)) => -positions.count(other => other == position)
-    :taken(_) => panic("that depends on the rival, and not on the teams")
+    :over_budget(_) | :taken(_) => panic("that has a rule of its own")
   }
 }
 

@@ -141,6 +141,8 @@ fn Tracer.cause(self, id: BidId, won_under: Side) -> Cause {
   week = @weeks[id.week]
   lost_under = won_under.other()
   refusal = week.night(lost_under).refusals[id.index]
+  if refusal is :over_budget(_) { return :follows(@cause_of_short_budget(id, lost_under)) }
+
   :taken(index) = refusal else {
     if won_under is :shadow and @waiting_lifts(refusal, id) { return :rule(:second_look(id)) }
     return :follows(@cause_of_refusal(id, lost_under))
@@ -158,6 +160,33 @@ fn Tracer.cause(self, id: BidId, won_under: Side) -> Cause {
 
   // The rival was ahead under both processings, and something else stopped it under one of them.
   :follows(@position_of(rival) else panic("only one bid can win a player"))
+}
+
+// Returns the latest win that took money under `short`, from the origin that had cost the manager
+// most there. The other side could pay, so that origin had cost more than nothing.
+fn Tracer.cause_of_short_budget(self, id: BidId, short: Side) -> Size {
+  var costs = Map<Origin, Int>(), wins = List<Size>()
+  for position, difference in @found[..@count_before(id)] {
+    bid = @bid(difference.id)
+    if bid.manager != @bid(id).manager or @price(bid) == 0 { continue }
+    if not @was_awarded_before(difference.id, difference.won_under, id) { continue }
+
+    is_spent = difference.won_under == short
+    costs.get_or_insert(difference.origin, 0) += if is_spent { @price(bid) } else { -@price(bid) }
+    if is_spent { wins.push(position) }
+  }
+
+  wins.max_by(position => (costs[@found[position].origin], @time_of_win(@found[position])))
+    else panic("budgets differ only by what changed bids have cost")
+}
+
+fn Tracer.price(self, bid: Bid) -> Int { bid.amount + @fee }
+
+// A second look can make a win later than the ones that are listed after it.
+fn Tracer.time_of_win(self, difference: Difference) -> (Int, Int) {
+  id = difference.id
+  awards = @weeks[id.week].night(difference.won_under).awards()
+  (id.week, awards.find(id.index) else panic("a difference won under one side"))
 }
 
 // Whether the manager's wins between this bid's turn and its award, under the new processing, would
@@ -245,10 +274,10 @@ fn Tracer.push_toward(self, refusal: Refusal, bid: Bid, awarded: Bid) -> Int {
   match refusal {
     :owned(_) => net_gain(awarded, player => player == bid.player)
     :drop_missing => -net_gain(awarded, player => bid.drop == player)
-    :over_budget(_) => awarded.amount + @fee
     :roster(:full) => net_gain(awarded, _ => true)
     :roster(:too_many(position)) => net_gain(awarded, player => @positions[player] == position)
     :roster(:too_few(position)) => -net_gain(awarded, player => @positions[player] == position)
+    :over_budget(_) => panic("a short budget is traced by what each origin cost")
     :taken(_) => panic("a bid whose player was taken is traced through its rival")
   }
 }

@@ -82,6 +82,17 @@ test "the fee on a win of $0 can be why a budget fell short" {
   expect found.map(difference => difference.cause)[2..] == [:follows(1), :follows(2)]
 }
 
+// After `tied_week`, the tie costs Ben $2 more for Eng, and a second look then wins him Fox.
+fn costly_second_look(amount: Dollars) -> List<Bid> {
+  [bid("Ben", amount, "QB Fox", "K Eng"), bid("Ben", 2, "K Eng", "RB Ames")]
+}
+
+test "of two origins that cost the same, the later win is the one that was awarded later" {
+  too_dear = bid("Ben", 90, "WR Dunn", "WR 1 of Ben")
+  expect trace([tied_week(), costly_second_look(7), [too_dear]])[4].cause == :follows(2)
+  expect trace([tied_week(), costly_second_look(6), [too_dear]])[4].cause == :follows(3)
+}
+
 test "a tie for different players changes no result, but can settle a later one" {
   found = trace([
     [bid("Ada", 9, "WR Cole", "WR 1 of Ada"), bid("Ada", 5, "RB Ames"), bid("Ben", 5, "RB Bell")],
@@ -157,13 +168,13 @@ test "a delayed win's cause is what held it up, and not the manager's latest dif
   expect found[3].id == id(2, 2) and found[3].cause == :follows(1)
 }
 
-test "of a delayed win and a difference that both cost money, the later one counts" {
+test "a win that was only delayed isn't why a budget fell short" {
   // Ben wins Fox and Bell in the old league alone. In the new, his bid for Eng then waits for Fox.
   spending: List<Bid> = [bid("Ben", 20, "QB Fox"), bid("Ben", 20, "RB Bell", "WR 1 of Ben")]
   delayed: List<Bid> = [bid("Ben", 35, "K Eng", "QB Fox"), bid("Ben", 1, "QB Fox", "RB Ames")]
   too_dear = bid("Ben", 26, "WR Dunn", "WR 2 of Ben")
   found = trace([tied_week(), spending, delayed + [too_dear]])
-  expect found[4].id == id(2, 2) and found[4].cause == :follows(2)
+  expect found[4].id == id(2, 2) and found[4].cause == :follows(3)
 
   // This one takes the $25 that the delayed win left.
   old_only = bid("Ben", 25, "WR 1 of Ada", "RB Bell")
