@@ -390,6 +390,27 @@ test "a short budget follows from the costlier origin, or the later of equals" w
   })
 }
 
+test "a changed priority order isn't blamed on a claim that a fallback replaced" with scenarios {
+  season = season_with([
+    tie_for_nettles(),
+    [
+      bid("Cleo", 9, "Thistle"),
+      bid("Cleo", 5, "Yarrow"),
+      bid("Ada", 5, "Oxbow", "Nettles"),
+      bid("Ada", 5, "Oxbow", "Acre"),
+    ],
+    [bid("Ada", 1, "Vetch"), bid("Cleo", 1, "Vetch")],
+  ])
+
+  with_tool(() => {
+    expect run_command("replay -", input: season) == prints_report("fallback.txt")
+
+    // The claim for Rufus Vetch is changed by tie 5:10, and not by 1:5.
+    expect run_command("replay --seed 940 --manager Femi").stdout
+      .contains("You were number 5.\n  why: In week 5, Femi bid $10 for Hollis Coldwell, and Cleo")
+  })
+}
+
 test "a fee that is negative or isn't whole is refused by name" with scenarios {
   command = each("replay", "replay --tie 1:10", "ties")
   with_tool(() => {
