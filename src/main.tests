@@ -59,10 +59,12 @@ test "--manager prints that account alone" with scenarios {
   })
 }
 
-// A season's file, with the example's players and teams.
+// A season's file, with the example's teams and players, and one more kicker.
 fn season_with(take weeks: List<List<Bid>>) -> Text {
   season = Season.read(example)
-  Season(season.players, season.teams, weeks).to_json()
+  var players = copy season.players
+  players["Wren"] = :k
+  Season(players, season.teams, weeks).to_json()
 }
 
 fn three_ties() -> Text {
@@ -408,6 +410,23 @@ test "a changed priority order isn't blamed on a claim that a fallback replaced"
     // The claim for Rufus Vetch is changed by tie 5:10, and not by 1:5.
     expect run_command("replay --seed 940 --manager Femi").stdout
       .contains("You were number 5.\n  why: In week 5, Femi bid $10 for Hollis Coldwell, and Cleo")
+  })
+}
+
+// Vetch goes to Ada in the old league, and to Ben in the new. Nobody has room for a third kicker.
+fn tie_for_vetch() -> List<Bid> {
+  [bid("Ada", 20, "Quarry", "Anvil"), bid("Ada", 10, "Vetch"), bid("Ben", 10, "Vetch")]
+}
+
+test "a changed priority order isn't blamed on a wait that moved nobody" with scenarios {
+  season = season_with([
+    tie_for_vetch() + [bid("Cleo", 1, "Thistle")],
+    [bid("Ada", 5, "Yarrow", "Auger"), bid("Ada", 5, "Wren"), bid("Cleo", 5, "Oxbow")],
+    [bid("Ada", 1, "Nettles"), bid("Cleo", 1, "Nettles")],
+  ])
+
+  with_tool(() => {
+    expect run_command("replay -", input: season) == prints_report("swapped-wins.txt")
   })
 }
 
