@@ -1,8 +1,11 @@
 // What an account must never tell a manager. causes.tests repeats the rules that pick a cause, and
 // so shares their mistakes. These tests take the cause that was picked, and ask what it really did.
 import ./comparison { Comparison }
-import ./helpers { spending_seasons }
-import ./model { Model }
+import ./differences { BidId }
+import ./helpers { spending_seasons, tying_seasons }
+import ./model { Model, ModelRound, order_in }
+import ./replay { Side }
+import ./tie { TieId }
 
 test "a short budget is blamed only on an origin that had cost the manager money" (seed: u64) {
   set_time_limit(120s)
@@ -16,5 +19,58 @@ test "a short budget is blamed only on an origin that had cost the manager money
       expect blamed.sum(other => model.paid_by_turn(short, other.id, id))
         > blamed.sum(other => model.paid_by_turn(short.other(), other.id, id))
     }
+  }
+}
+
+test "a changed priority order is blamed only on what changed who was ahead" (seed: u64) {
+  set_time_limit(300s)
+  for season in tying_seasons(seed) { check_priority(Comparison.of(season)) }
+}
+
+fn check_priority(compared: Comparison) {
+  model = Model.of(compared.season, compared.turned_tie)
+  found = compared.differences
+  for difference in found {
+    id = difference.id
+    some(:taken(index)) = model.first_turn(difference.won_under.other(), id).refusal else continue
+    pair: List<Text> = [model.bid(id).manager, model.bid(BidId { ..id, index }).manager]
+    match difference.cause {
+      :follows_in_priority(earlier) => {
+        // It may have done so through a claim that follows from it.
+        blamed = [found[earlier]] + found.filter(other => other.cause == :follows(earlier))
+        expect blamed.any(other => claim_changed_order(model, other.id, pair, id.week))
+      }
+      :rule(:tie_break(tie)) if tie.shadow_first.week < id.week => {
+        tied = [tie.legacy_first, tie.shadow_first].map(one => model.bid(one).manager)
+        expect tied.sorted() == pair.sorted()
+        expect tie_changed_order(model, round_of(model, tie.shadow_first), pair, id.week)
+      }
+      else => {}
+    }
+  }
+}
+
+fn round_of(model: Model, id: BidId) -> TieId {
+  TieId { week: id.week, amount: model.bid(id).amount }
+}
+
+fn claim_changed_order(model: Model, id: BidId, pair: [Text], until: Size) -> Bool {
+  at = round_of(model, id)
+  stays_swapped(model, at, pair, until) and model.wins_matter(model.bid(id).manager, at, pair)
+}
+
+// The same wins would have left the other order, had the tie gone by the night's opening one.
+fn tie_changed_order(model: Model, at: TieId, pair: [Text], until: Size) -> Bool {
+  round = model.round(:shadow, at, pair)
+  stays_swapped(model, at, pair, until)
+    and model.play(round, round.wins) == round.after
+    and model.play(ModelRound { ..round, is_live: false }, round.wins) != round.after
+}
+
+// The leagues have the two in opposite orders after this round, and keep them so until that week.
+fn stays_swapped(model: Model, at: TieId, pair: [Text], until: Size) -> Bool {
+  orders = Side.all.map(side => model.round(side, at, pair).after)
+  at.week < until and orders[0] != orders[1] and every week in at.week + 1..=until {
+    Side.all.map(side => order_in(model.night(side, week).opening, pair)) == orders
   }
 }

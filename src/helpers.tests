@@ -2,7 +2,7 @@
 import random
 import ./commissioner { Position }
 import ./league { Bid, Dollars, Team }
-import ./model { Model, model_night, owner_in, team_in, team_refusal }
+import ./model { Model, model_night, order_in, owner_in, team_in, team_refusal }
 import ./season { Season }
 
 // The roster has one free spot, room for one more running back, and no kicker to spare.
@@ -77,6 +77,29 @@ pub fn spending_seasons(seed: u64) -> List<Season> {
   })
 }
 
+// Seasons with many ties, fallbacks and waits, cut short after each week that leaves two managers in
+// opposite orders in the two leagues. Those two then tie for a player.
+pub fn tying_seasons(seed: u64) -> List<Season> {
+  var seasons = List<Season>()
+  tangled = List.filled_by(3, at => tangled_season(seed +% u64(at), amounts: at + 1))
+  for season in tangled + [delayed_season(seed), waiting_season(seed)] {
+    model = Model.of(season)
+    for week in 0..season.weeks.size {
+      (legacy, shadow) = (model.legacy[week].closing, model.shadow[week].closing)
+      pairs: List<List<Text>> = [["Ada", "Ben"], ["Ben", "Cy"], ["Ada", "Cy"]]
+      pair = pairs.first_where(two => order_in(legacy, two) != order_in(shadow, two)) else continue
+
+      // No other tight end is ever free, so every manager still has the first to drop.
+      var players = copy season.players
+      players["TE Spare"] = :te
+      bids = pair.map(manager => bid(manager, 0, "TE Spare", "TE 1 of {manager}"))
+      seasons.push(Season(players, season.teams, season.weeks[..=week] + [bids], season.fee))
+    }
+  }
+
+  seasons
+}
+
 fn random_season(seed: u64, fee: Dollars = 0) -> Season {
   var rng = random.new(seed)
   Season(positions(), teams(rng.below(20)), List.filled_by(6, _ => random_bids(edit rng)), fee)
@@ -84,7 +107,7 @@ fn random_season(seed: u64, fee: Dollars = 0) -> Season {
 
 // Most of `random_season`'s later bids are hopeless. Here each one suits one of the two leagues as
 // its week opens, or depends on another of that night's bids, so that differences pile up.
-fn tangled_season(seed: u64, fee: Dollars = 0) -> Season {
+fn tangled_season(seed: u64, fee: Dollars = 0, amounts: Int = 3) -> Season {
   var rng = random.new(seed)
   players = positions()
   budget_limit = if rng.chance(0.5) { 8 } else { 40 }
@@ -98,7 +121,7 @@ fn tangled_season(seed: u64, fee: Dollars = 0) -> Season {
       unowned = players.keys().filter(player => owner_in(seen, player) is none)
       wanted = bids.filter(other => other.manager == own.manager).map(other => other.player)
       drop: Text? = if rng.chance(0.1) { none } else { pick(edit rng, own.roster + wanted) }
-      bids.push(bid(own.manager, rng.below(3), pick(edit rng, unowned), drop))
+      bids.push(bid(own.manager, rng.below(amounts), pick(edit rng, unowned), drop))
     }
 
     legacy = model_night(:legacy, legacy, bids, players, fee).closing

@@ -114,6 +114,61 @@ pub fn Model.ids(self) -> List<BidId> {
 // The bids that won under just one processing, in that order too.
 pub fn Model.changed(self) -> List<BidId> { @ids().filter(id => @winners(id).size == 1) }
 
+// What two managers won while one league's night was at one amount. Each order has just those two.
+pub data ModelRound {
+  opening: List<Text>,
+  before: List<Text>,
+  after: List<Text>,
+  is_live: Bool,
+  wins: List<BidId>,
+}
+
+pub fn Model.round(self, side: Side, at: TieId, pair: [Text]) -> ModelRound {
+  night = @night(side, at.week)
+  bids = @season.weeks[at.week]
+  start = night.turns.find_where(turn => bids[turn.index].amount <= at.amount) else night.turns.size
+  end = night.turns.find_where(turn => bids[turn.index].amount < at.amount) else night.turns.size
+  wins = night.turns[start..end].filter(turn => {
+    turn.refusal is none
+      and bids[turn.index].amount == at.amount
+      and pair.has(bids[turn.index].manager)
+  })
+
+  ModelRound {
+    opening: order_in(night.opening, pair),
+    before: order_in(night.turns.get(start)?.before else night.closing, pair),
+    after: order_in(night.turns.get(end)?.before else night.closing, pair),
+    is_live: side is :shadow and (@turned is none or @turned == at),
+    wins: wins.map(turn => BidId { week: at.week, index: turn.index }),
+  }
+}
+
+pub fn order_in(teams: [Team], pair: [Text]) -> List<Text> {
+  pair.sorted_by(manager => place_in(teams, manager))
+}
+
+// The order that the round would have left, if these had been its wins.
+pub fn Model.play(self, round: ModelRound, wins: [BidId]) -> List<Text> {
+  var order = copy round.before, left = wins.map(win => copy @bid(win).manager)
+  loop {
+    turns = if round.is_live { copy order } else { copy round.opening }
+    winner = turns.first_where(manager => left.has(manager)) else return order
+    left.remove(left.find(winner) else panic("it was just found"))
+    order = order.filter(other => other != winner) + [winner]
+  }
+}
+
+// Whether either league would have left the two in the other order, if just this manager had won
+// there what they won in the other league.
+pub fn Model.wins_matter(self, manager: Str, at: TieId, pair: [Text]) -> Bool {
+  Side.all.any(side => {
+    (here, there) = (@round(side, at, pair), @round(side.other(), at, pair))
+    mixed = here.wins.filter(win => @bid(win).manager != manager)
+      + there.wins.filter(win => @bid(win).manager == manager)
+    @play(here, mixed) != here.after
+  })
+}
+
 pub fn model_season(season: Season, side: Side, turned: TieId? = none) -> List<ModelNight> {
   var nights = List<ModelNight>()
   for week, bids in season.weeks {
