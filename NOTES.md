@@ -30,6 +30,8 @@ These hold in a turned league too, except for 4 and 6.
     nor a tie's name. Every budget that a report shows or counts is after fees.
 14. A season with a fee of 0 gets the same answers as one with no fee, and neither mentions a fee.
 15. My short budget is never blamed on an origin that had saved me money, or cost me none.
+16. A changed priority order is never blamed on something that made no difference to which of the two
+    managers was ahead.
 
 ## Other rules that a user would notice
 - The highest bid always goes first, and rank orders only a manager's own equal bids. So a second
@@ -63,7 +65,13 @@ These hold in a turned league too, except for 4 and 6.
 - A tie is given as the cause only if the two bids were taken in opposite orders. If an equal bid
   had its turn first under both and was refused under one, the other follows from that refusal.
 - A claim that won under both, but only on a second look under the new, can change a later claim.
-  The account then names the difference that held it up. It's never why a budget fell short.
+  The account then names the difference that held it up. It's never why a budget fell short. It's why
+  the priority order differed only if that same difference brought about the win that it waited for.
+- A changed priority order is traced to the last amount at which either of the two managers won. Their
+  last win there is named if it's a changed claim, no fallback at that amount took the place of their
+  wins, and those wins were needed or enough to swap the two. Otherwise, if both won at that amount in
+  both leagues, it goes back to that tie, or to whatever had swapped them before that night. If they
+  didn't, the two were swapped already, and the amount before is tried.
 - Two equal bids for different players can change the priority order without changing any result.
   That shows in the weekly table, and is explained only if it later settles a tie.
 - A season is refused if it has an unknown field, player or manager, an illegal opening roster, or a

@@ -149,11 +149,14 @@ ties. Half of the seasons have a fee. That covers:
 
 - The old module's choice of winners, and the reason that either processing gives for a refusal.
 - Each cause. The difference that a claim "follows from" is the latest one that took its player, or
-  that moved the roster, ownership or priority order toward its loss. Where a delayed win
+  that moved the roster or ownership toward its loss. Where a delayed win
   did that, it's the difference that held that win up. A second look is named only if the wait eased
   what stopped the claim under the old module.
 - The rule for a short budget and, apart from that rule, that the origin named had cost the manager
   money.
+- The rule for a changed priority order and, apart from that rule, that the claim or tie named changed
+  which of the two managers was ahead. That's judged by their wins at its amount, and not by replaying
+  the season without it.
 - Each sentence of an account and of the overview, with its places, amounts and players, such as
   whom a manager misses or drops, and which win a second look waited for.
 - A turned league's winners and reasons from its tie on, and that every difference goes back to that

@@ -2,7 +2,7 @@
 // so shares their mistakes. These tests take the cause that was picked, and ask what it really did.
 import ./comparison { Comparison }
 import ./differences { BidId }
-import ./helpers { spending_seasons, tying_seasons }
+import ./helpers { spending_seasons, tying_comparisons }
 import ./model { Model, ModelRound, order_in }
 import ./replay { Side }
 import ./tie { TieId }
@@ -24,7 +24,7 @@ test "a short budget is blamed only on an origin that had cost the manager money
 
 test "a changed priority order is blamed only on what changed who was ahead" (seed: u64) {
   set_time_limit(300s)
-  for season in tying_seasons(seed) { check_priority(Comparison.of(season)) }
+  for compared in tying_comparisons(seed) { check_priority(compared) }
 }
 
 fn check_priority(compared: Comparison) {

@@ -3,10 +3,11 @@
 import ./commissioner { Refusal }
 import ./comparison { Comparison }
 import ./differences { BidId, Difference, Tie }
-import ./helpers { drawn_seasons, spending_seasons }
+import ./helpers { drawn_seasons, spending_seasons, tying_comparisons }
 import ./league { Bid, Team }
 import ./model { Model, model_ties, owner_in, place_in, team_in }
 import ./replay { Side }
+import ./tie { TieId }
 
 test "each difference is put down to what really brought it about" (seed: u64) {
   for season in drawn_seasons(seed) { check_causes(Comparison.of(season)) }
@@ -15,6 +16,11 @@ test "each difference is put down to what really brought it about" (seed: u64) {
 test "a short budget is put down to the origin that had cost most" (seed: u64) {
   set_time_limit(120s)
   for season in spending_seasons(seed) { check_causes(Comparison.of(season)) }
+}
+
+test "a changed priority order is put down to the last round that settled it" (seed: u64) {
+  set_time_limit(300s)
+  for compared in tying_comparisons(seed) { check_causes(compared) }
 }
 
 test "every difference in a turned league goes back to its tie" (seed: u64) {
@@ -50,7 +56,15 @@ fn check_causes(compared: Comparison) {
       :second_look => expect cause == :rule(:second_look(id))
       :tie_break(tie) => expect cause == :rule(:tie_break(tie))
       :award(award) => expect cause is :follows(earlier) and found[earlier].id == award
-      :order(award) => expect cause is :follows_in_priority(earlier) and found[earlier].id == award
+      :order(award) => {
+        holdup = holdup_of_last_win(model, award)
+        follows_holdup = found.any(other => {
+          other.id == award and other.cause is :follows(earlier) and holdup == found[earlier].id
+        })
+
+        named = if follows_holdup { holdup } else { some(award) }
+        expect cause is :follows_in_priority(earlier) and named == found[earlier].id
+      }
     }
   }
 }
@@ -168,27 +182,56 @@ fn cause_of_swap(model: Model, legacy_first: BidId, shadow_first: BidId) -> Expe
   if orders == [true, true] { return :tie_break(Tie { legacy_first, shadow_first }) }
 
   expect orders == [true, false]
-  sent_back = [
-    last_win(model, :legacy, other.manager, week),
-    last_win(model, :shadow, one.manager, week),
-  ]
-  if model.changed().last_where(id => sent_back.has(id)) is some(award) { return :order(award) }
-
-  [some(late_in_old), some(late_in_new)] = sent_back else panic("nothing explains the order")
-  if model.first_turn(:shadow, late_in_new).refusal is not none {
-    return :order(award_behind_refusal(model, late_in_new, :shadow))
-  }
-
-  cause_of_swap(model, late_in_new, late_in_old)
+  cause_of_order(model, [one.manager, other.manager], week)
 }
 
-fn last_win(model: Model, side: Side, manager: Str, before_week: Size) -> BidId? {
-  var latest: BidId? = none
-  for week in 0..before_week {
-    for index in model.night(side, week).awards() {
-      if model.bid(BidId { week, index }).manager == manager { latest = BidId { week, index } }
+// Why the old league opens this week with the pair in this order, and the new one doesn't.
+fn cause_of_order(model: Model, pair: [Text], before_week: Size) -> Expected {
+  for week in reverse 0..before_week {
+    for amount in model.season.weeks[week].map(bid => bid.amount).sorted() {
+      at = TieId { week, amount }
+      deciding = Side.all.filter_map(side => deciding_win(model, side, at, pair))
+      if model.changed().last_where(id => deciding.has(id)) is some(award) { return :order(award) }
+
+      (legacy, shadow) = (model.round(:legacy, at, pair), model.round(:shadow, at, pair))
+      if has_two_winners(model, legacy.wins) and has_two_winners(model, shadow.wins) {
+        late_in_new = shadow.wins.last() else panic("the two won in both leagues")
+        rivals = shadow.wins.filter(win => model.bid(win).manager == pair[1])
+        early_in_new =
+          rivals.first_where(win => legacy.wins.last() == win) else rivals.reversed()[0]
+        return cause_of_swap(model, late_in_new, early_in_new)
+      }
     }
   }
 
-  latest
+  panic("nothing explains the order")
+}
+
+fn has_two_winners(model: Model, wins: [BidId]) -> Bool {
+  Set.of(wins.map(win => model.bid(win).manager)).size == 2
+}
+
+// A round's last win, if no fallback took the place of its manager's, and they mattered.
+fn deciding_win(model: Model, side: Side, at: TieId, pair: [Text]) -> BidId? {
+  wins = model.round(side, at, pair).wins
+  last = try wins.last()
+  manager = model.bid(last).manager
+  fallbacks = model.round(side.other(), at, pair).wins
+    .filter(win => model.bid(win).manager == manager and not wins.has(win))
+
+  if fallbacks.is_empty() and model.wins_matter(manager, at, pair) { last } else { none }
+}
+
+// What held up the manager's last win that night, if it won under both and had to wait.
+fn holdup_of_last_win(model: Model, id: BidId) -> BidId? {
+  index = try model.shadow[id.week].awards().last_where(award => {
+    model.bid(BidId { ..id, index: award }).manager == model.bid(id).manager
+  })
+
+  last = BidId { ..id, index }
+  if model.winners(last).size == 1 or model.first_turn(:shadow, last).refusal is none {
+    return none
+  }
+
+  award_behind_refusal(model, last, :shadow)
 }

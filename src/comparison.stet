@@ -49,7 +49,7 @@ pub fn Comparison.of_tie(take season: Season, tie: TieId) -> Comparison {
   }
 
   weeks = replay_turned(season, legacy_nights(season), tie)
-  found = differences.find(season, weeks)
+  found = differences.find(season, weeks, tie)
   Comparison { season, turned_tie: tie, weeks, differences: found }
 }
 
@@ -58,8 +58,7 @@ pub fn Comparison.bid(self, id: BidId) -> read Bid { @season.weeks[id.week][id.i
 // Whether this bid and its equals went by the priority order of the moment, and not the night's
 // opening one.
 pub fn Comparison.has_live_order(self, id: BidId, side: Side) -> Bool {
-  if side is :legacy { return false }
-  @turned_tie is none or @turned_tie == TieId { week: id.week, amount: @bid(id).amount }
+  side is :shadow and TieId { week: id.week, amount: @bid(id).amount }.is_live(@turned_tie)
 }
 
 // The positions of one manager's differences.

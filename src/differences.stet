@@ -2,8 +2,10 @@
 import ./commissioner { Position, Refusal }
 import ./league { Bid, Dollars }
 import ./replay { Side, Week }
+import ./round { Round }
 import ./season { Season }
 import ./single_pass { legacy_turn }
+import ./tie { TieId }
 
 // One of a season's bids. Both numbers count from 0.
 pub data BidId { week: Size, index: Size }
@@ -50,10 +52,10 @@ spec fn lists_week(found: [Difference], number: Int, week: Week) -> Bool {
 
 // Returns the differences week by week, in the old module's order. A cause is always earlier in
 // that order than its effect, so the trail can't go round in a circle.
-pub fn find(season: Season, weeks: [Week]) -> List<Difference> {
+pub fn find(season: Season, weeks: [Week], turned_tie: TieId? = none) -> List<Difference> {
   claim are_differences(result, weeks)
 
-  var tracer = Tracer { positions: season.players, fee: season.fee, weeks, found: [] }
+  var tracer = Tracer { positions: season.players, fee: season.fee, turned_tie, weeks, found: [] }
   for week in 0..weeks.size { tracer.add_week(week) }
 
   tracer.found
@@ -78,6 +80,7 @@ pub fn changed_bids(week: Week) -> List<Size> {
 type Tracer {
   positions: read Map<Text, Position>,
   fee: Dollars,
+  turned_tie: TieId?,
   weeks: [Week],
   found: List<Difference>,
 }
@@ -203,35 +206,59 @@ fn Tracer.waiting_lifts(self, refusal: Refusal, id: BidId) -> Bool {
 // Two equal bids were taken in opposite orders. If the night began with their managers in the same
 // order under both processings, the tie-break did that. Otherwise the cause lies further back.
 fn Tracer.cause_of_tie(self, tie: Tie) -> Cause {
-  week = tie.legacy_first.week
-  managers = [@bid(tie.legacy_first).manager, @bid(tie.shadow_first).manager]
-  opening = @weeks[week].shadow.opening
-  if opening.place(managers[0]) < opening.place(managers[1]) { return :rule(:tie_break(tie)) }
+  pair = [@bid(tie.legacy_first).manager, @bid(tie.shadow_first).manager]
+  opening = @weeks[tie.legacy_first.week].shadow.opening
+  if opening.place(pair[0]) < opening.place(pair[1]) { return :rule(:tie_break(tie)) }
 
-  // Of two managers, the one who won last is behind.
-  last_wins = Side.all.filter_map(side => @last_win(side, managers, week))
-  if last_wins.filter_map(id => @position_of(id)).max() is some(earlier) {
-    return :follows_in_priority(earlier)
+  for week in reverse 0..tie.legacy_first.week {
+    if @cause_of_order(pair, week) is some(cause) { return cause }
   }
 
-  // Both of those bids won under both processings, so it was on one night, in opposite orders.
-  [legacy_last, shadow_last] = last_wins else panic("the priority order changes only by awards")
-  if @weeks[shadow_last.week].shadow.won_on_second_look(shadow_last.index) {
-    return :follows_in_priority(@cause_of_refusal(shadow_last, :shadow))
-  }
-
-  @cause_of_tie(Tie { legacy_first: shadow_last, shadow_first: legacy_last })
+  panic("both leagues start in the same order")
 }
 
-fn Tracer.last_win(self, side: Side, managers: [Text], before_week: Size) -> BidId? {
-  for week in reverse 0..before_week {
-    night = @weeks[week].night(side)
-    for index in night.awards().reversed() {
-      if managers.has(night.bids[index].manager) { return BidId { week, index } }
+// The pair ends this week in its order under the old module, and the other way round under the new
+// processing. Returns none if that's because of how they began the week.
+fn Tracer.cause_of_order(self, pair: [Text], week: Size) -> Cause? {
+  nights = @weeks[week]
+  bids = nights.legacy.bids
+  wins = Side.all.flat_map(side => pair.flat_map(manager => nights.night(side).awards_to(manager)))
+
+  // Whoever won last is behind, so this goes back from the lowest amount.
+  for amount in Set.of(wins.map(index => bids[index].amount)).keys().sorted() {
+    is_live = TieId { week, amount }.is_live(@turned_tie)
+    legacy = Round.of(nights.legacy, pair, amount, is_live: false)
+    shadow = Round.of(nights.shadow, pair, amount, is_live)
+    deciding = [legacy.deciding_win(shadow), shadow.deciding_win(legacy)]
+    if deciding.filter_map(win => @position_of(BidId { week, index: try win })).max() is some(at) {
+      return :follows_in_priority(@holdup_behind(at) else at)
     }
+
+    if not (legacy.both_won() and shadow.both_won()) { continue }
+
+    // Both won at this amount in both leagues, so it's the order of their turns that differed.
+    if shadow.opening != legacy.opening { return none }
+
+    (later, earlier) = shadow.swapped_wins(legacy)
+    return :rule(:tie_break(Tie {
+      legacy_first: BidId { week, index: later },
+      shadow_first: BidId { week, index: earlier },
+    }))
   }
 
   none
+}
+
+// If the manager's last win that night was only delayed, returns what held it up, so long as that
+// also brought about this difference. A wait alone changes nobody's place.
+fn Tracer.holdup_behind(self, position: Size) -> Size? {
+  difference = @found[position]
+  week = @weeks[difference.id.week]
+  last = try week.shadow.awards_to(@bid(difference.id).manager).last()
+  if not (week.legacy.has_won(last) and week.shadow.won_on_second_look(last)) { return none }
+
+  holdup = @cause_of_refusal(BidId { ..difference.id, index: last }, :shadow)
+  if difference.cause == :follows(holdup) { holdup } else { none }
 }
 
 // Returns the latest difference that helped to get this bid refused on one side only.

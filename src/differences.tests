@@ -193,6 +193,53 @@ test "a win that was only delayed passes on its cause to a later tie" {
     == [:follows_in_priority(1), :follows_in_priority(1)]
 }
 
+// After `tied_week`, Cy is ahead of Ada in both leagues. These bids of theirs come after a win of
+// Cy's. Returns why the two leagues then settle a tie between them differently.
+fn cause_of_next_tie(bids: [Bid]) -> Cause {
+  kickers = [bid("Ada", 1, "K Eng", "K 1 of Ada"), bid("Cy", 1, "K Eng", "K 1 of Cy")]
+  found = trace([tied_week(), [bid("Cy", 9, "WR Dunn", "WR 1 of Cy")] + bids, kickers])
+  expect found[found.size - 1].id.week == 2
+  found[found.size - 1].cause
+}
+
+test "a claim that a fallback replaced changes the order only if their amounts differ" {
+  cy = bid("Cy", 5, "QB Fox")
+  first_choice = bid("Ada", 5, "RB Bell", "RB Ames")
+  tie = Tie { legacy_first: id(1, 1), shadow_first: id(1, 3) }
+  expect cause_of_next_tie([cy, first_choice, bid("Ada", 5, "RB Bell")]) == :rule(:tie_break(tie))
+
+  // Here it's the old league that needs the fallback.
+  expect cause_of_next_tie([cy, bid("Ada", 5, "RB Bell"), first_choice])
+    == :rule(:tie_break(Tie { ..tie, shadow_first: id(1, 2) }))
+  expect cause_of_next_tie([cy, bid("Ada", 6, "RB Bell"), first_choice]) == :follows_in_priority(3)
+}
+
+test "a lost second win at one amount is blamed if it would have come last" {
+  ada = [bid("Ada", 5, "WR 1 of Ada", "WR 2 of Ada"), bid("Ada", 5, "RB Bell", "RB Ames")]
+  cy = bid("Cy", 5, "QB Fox")
+  expect cause_of_next_tie(ada + [cy]) == :follows_in_priority(2)
+}
+
+test "a wait isn't blamed for the order if the win that it waited for had another cause" {
+  // Ames holds up Ben's bid for Bell. But he ends behind Cy by winning Fox, whom a second look has
+  // made Cy miss.
+  found = trace([
+    tied_week(),
+    [
+      bid("Ben", 5, "RB Bell", "WR 1 of Ben"),
+      bid("Cy", 4, "WR Dunn", "K Eng"),
+      bid("Cy", 3, "K Eng"),
+      bid("Cy", 2, "QB Fox", "K Eng"),
+      bid("Ben", 1, "QB Fox", "RB 1 of Ben"),
+    ],
+    [bid("Ben", 1, "WR 1 of Ada", "WR 2 of Ben"), bid("Cy", 1, "WR 1 of Ada", "WR 2 of Cy")],
+  ])
+
+  expect found[4].id == id(1, 4) and found[4].origin == :second_look(id(1, 1))
+  expect found[5..].map(difference => difference.cause)
+    == [:follows_in_priority(4), :follows_in_priority(4)]
+}
+
 // Checks a crowded season's differences against the nights' own records.
 fn check_random_season(seed: i128) {
   var rng = random.new(seed)

@@ -1,8 +1,9 @@
 // A small league that the tests share. A player's name begins with his position.
 import random
 import ./commissioner { Position }
+import ./comparison { Comparison }
 import ./league { Bid, Dollars, Team }
-import ./model { Model, model_night, order_in, owner_in, team_in, team_refusal }
+import ./model { Model, model_night, model_ties, order_in, owner_in, team_in, team_refusal }
 import ./season { Season }
 
 // The roster has one free spot, room for one more running back, and no kicker to spare.
@@ -77,9 +78,9 @@ pub fn spending_seasons(seed: u64) -> List<Season> {
   })
 }
 
-// Seasons with many ties, fallbacks and waits, cut short after each week that leaves two managers in
-// opposite orders in the two leagues. Those two then tie for a player.
-pub fn tying_seasons(seed: u64) -> List<Season> {
+// Seasons with many ties, fallbacks and waits, cut short after each week that leaves two managers
+// in opposite orders in the two leagues. Those two then tie for a player.
+fn tying_seasons(seed: u64) -> List<Season> {
   var seasons = List<Season>()
   tangled = List.filled_by(3, at => tangled_season(seed +% u64(at), amounts: at + 1))
   for season in tangled + [delayed_season(seed), waiting_season(seed)] {
@@ -98,6 +99,15 @@ pub fn tying_seasons(seed: u64) -> List<Season> {
   }
 
   seasons
+}
+
+// Each of those under the new processing, and with one of its ties turned.
+pub fn tying_comparisons(seed: u64) -> List<Comparison> {
+  var rng = random.new(seed)
+  tying_seasons(seed).flat_map(season => {
+    tie = rng.choice(model_ties(season)) else panic("its last week is a tie")
+    [Comparison.of(season), Comparison.of_tie(season, tie)]
+  })
 }
 
 fn random_season(seed: u64, fee: Dollars = 0) -> Season {

@@ -3,7 +3,7 @@
 import ./account { account }
 import ./comparison { Comparison }
 import ./differences { BidId, Difference, Origin }
-import ./helpers { drawn_seasons }
+import ./helpers { drawn_seasons, tying_comparisons }
 import ./model { Model, model_ties, owner_in, place_in, team_in, team_refusal }
 import ./overview { overview }
 import ./replay { Side }
@@ -19,14 +19,20 @@ fn drawn_comparisons(seed: u64) -> List<Comparison> {
 
 test "every place, amount and player in an account is the true one" (seed: u64) {
   set_time_limit(300s)
-  for compared in drawn_comparisons(seed) {
-    season = compared.season
-    model = Model.of(season, compared.turned_tie)
-    for team in season.teams {
-      (_, some(below_heading)) =
-        account(compared, team.manager).cut_text("-\n") else panic("it has a heading")
-      expect one_line(below_heading) == true_account(model, compared.differences, team.manager)
-    }
+  for compared in drawn_comparisons(seed) { check_accounts(compared) }
+}
+
+test "the story of a tie that changed the priority order is the true one" (seed: u64) {
+  set_time_limit(300s)
+  for compared in tying_comparisons(seed) { check_accounts(compared) }
+}
+
+fn check_accounts(compared: Comparison) {
+  model = Model.of(compared.season, compared.turned_tie)
+  for team in compared.season.teams {
+    (_, some(below_heading)) =
+      account(compared, team.manager).cut_text("-\n") else panic("it has a heading")
+    expect one_line(below_heading) == true_account(model, compared.differences, team.manager)
   }
 }
 
@@ -178,7 +184,15 @@ fn true_tie_story(model: Model, legacy_first: BidId, shadow_first: BidId) -> Tex
   shadow = model.night(:shadow, shadow_first.week)
   expect ahead.amount == behind.amount
   expect place_in(shadow.opening, ahead.manager) < place_in(shadow.opening, behind.manager)
-  expect shadow.time_of_win(shadow_first.index) < shadow.time_of(legacy_first.index)
+
+  // A bid that had to wait took its place in the tie when it won.
+  turn_behind = if shadow.awards().has(legacy_first.index) {
+    shadow.time_of_win(legacy_first.index)
+  } else {
+    shadow.time_of(legacy_first.index)
+  }
+
+  expect shadow.time_of_win(shadow_first.index) < turn_behind
 
   offers = if ahead.player == behind.player {
     "{ahead.manager} and {behind.manager} both bid ${behind.amount} for {behind.player}."
