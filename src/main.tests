@@ -430,6 +430,18 @@ test "a changed priority order isn't blamed on a wait that moved nobody" with sc
   })
 }
 
+test "a budget that covers the bid alone is said not to cover the fee" with scenarios {
+  (amount, options, file) = each(
+    (87, "--manager Ben", "short-of-fee.txt"),
+    (88, "--tie 1:10 --manager Ben", "short-of-fee-turned.txt"),
+  )
+
+  season = with_fee(example.replace(`"bid": 95`, "\"bid\": {amount}"), "2")
+  with_tool(() => {
+    expect run_command("replay - {options}", input: season) == prints_report(file)
+  })
+}
+
 test "a fee that is negative or isn't whole is refused by name" with scenarios {
   command = each("replay", "replay --tie 1:10", "ties")
   with_tool(() => {
