@@ -1,5 +1,6 @@
 // What an account must never tell a manager. causes.tests repeats the rules that pick a cause, and
 // so shares their mistakes. These tests take the cause that was picked, and ask what it really did.
+import ./account { account }
 import ./comparison { Comparison }
 import ./differences { BidId }
 import ./helpers { spending_seasons, tying_comparisons }
@@ -20,6 +21,27 @@ test "a short budget is blamed only on an origin that had cost the manager money
         > blamed.sum(other => model.paid_by_turn(short.other(), other.id, id))
     }
   }
+}
+
+test "an entry that says that a manager couldn't pay has amounts that show why" (seed: u64) {
+  set_time_limit(120s)
+  for season in spending_seasons(seed) {
+    compared = Comparison.of(season)
+    for team in season.teams {
+      for entry in account(compared, team.manager).split_text("\n#") {
+        line = entry.words().list().join(" ")
+        (offer, some(shortfall)) = line.cut_text("you had only") else continue
+
+        // Whatever follows the budget in that sentence has to be paid as well as the bid.
+        amounts = dollars_in(shortfall.cut('.').0)
+        expect amounts[0] < dollars_in(offer)[0] + amounts[1..].sum()
+      }
+    }
+  }
+}
+
+fn dollars_in(text: Str) -> List<Int> {
+  text.words().filter_map(word => (try word.trim_suffix(",").strip_prefix("$")).to_int())
 }
 
 test "a changed priority order is blamed only on what changed who was ahead" (seed: u64) {
