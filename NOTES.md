@@ -32,6 +32,7 @@ These hold in a turned league too, except for 4 and 6.
 15. My short budget is never blamed on an origin that had saved me money, or cost me none.
 16. A changed priority order is never blamed on something that made no difference to which of the two
     managers was ahead.
+17. When I'm told that I couldn't pay, the amounts in my entry show why.
 
 ## Other rules that a user would notice
 - The highest bid always goes first, and rank orders only a manager's own equal bids. So a second
@@ -44,8 +45,9 @@ These hold in a turned league too, except for 4 and 6.
   by another claim that night.
 - A bid of $0 is allowed. The winner pays the whole bid and the fee, and goes to the back even if
   nobody else bid.
-- A claim can't be met unless the budget covers both its bid and the fee. Its account gives just what
-  was left, so with a fee of $2, a bid of $87 can lose with "you had only $88".
+- A claim can't be met unless the budget covers both its bid and the fee. Its account gives what was
+  left, and adds the fee only if that would have covered the bid alone: "you had only $88, which doesn't
+  cover the bid and the $2 fee".
 - With a fee, a $0 win costs money, so it can be named as the reason that a budget fell short.
 - A fee is written as a bid is, so `2.0`, `"2"` and `null` are refused.
 - The priority order carries over from week to week, and is never reset.

@@ -158,7 +158,8 @@ ties. Half of the seasons have a fee. That covers:
   which of the two managers was ahead. That's judged by their wins at its amount, and not by replaying
   the season without it.
 - Each sentence of an account and of the overview, with its places, amounts and players, such as
-  whom a manager misses or drops, and which win a second look waited for.
+  whom a manager misses or drops, and which win a second look waited for. An entry that says that a
+  manager couldn't pay has the amounts that show why.
 - A turned league's winners and reasons from its tie on, and that every difference goes back to that
   tie.
 - Every figure of `ties`, that each row agrees with `replay --tie`, and that no tie is left out.

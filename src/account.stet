@@ -68,6 +68,9 @@ fn reason(comparison: Comparison, id: BidId, side: Side, refusal: Refusal) -> Te
     :taken(winner) => how_taken(comparison, id, side, winner)
     :drop_missing =>
       "When its turn came, {bid.drop else panic("it has a drop")} wasn't yours to drop."
+    :over_budget(left) if left >= bid.amount =>
+      "When its turn came, you had only ${left}, which doesn't cover the bid and the "
+        + "${comparison.season.fee} fee."
     :over_budget(left) => "When its turn came, you had only ${left}."
     :roster(fault) => "When its turn came, it would have left you with {fault.description()}."
   }

@@ -76,8 +76,11 @@ fn true_outcome(model: Model, side: Side, id: BidId) -> Text {
     :owned(owner) => "He was already on {owner}'s roster."
     :taken(winner) => true_loss(model, side, id, winner)
     :drop_missing => "When its turn came, {bid.drop else "nobody"} wasn't yours to drop."
-    :over_budget(_) =>
-      "When its turn came, you had only ${team_in(turn.before, bid.manager).budget}."
+    :over_budget(_) => {
+      budget = team_in(turn.before, bid.manager).budget
+      fee = ", which doesn't cover the bid and the ${model.season.fee} fee"
+      "When its turn came, you had only ${budget}{if budget < bid.amount { "" } else { fee }}."
+    }
     :roster(:full) => "When its turn came, it would have left you with too many players."
     :roster(:too_few(position)) =>
       "When its turn came, it would have left you with too few players at {position.label}."
