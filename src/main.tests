@@ -442,6 +442,23 @@ test "a budget that covers the bid alone is said not to cover the fee" with scen
   })
 }
 
+test "a second look isn't blamed if the old league had used up the drop" with scenarios {
+  season = season_with([
+    tie_for_vetch(),
+    [
+      bid("Ben", 9, "Wren"),
+      bid("Ben", 8, "Oxbow", "Wren"),
+      bid("Ben", 7, "Nettles", "Wren"),
+      bid("Cleo", 2, "Oxbow"),
+      bid("Ben", 1, "Yarrow", "Vetch"),
+    ],
+  ])
+
+  with_tool(() => {
+    expect run_command("replay -", input: season) == prints_report("drop-gone.txt")
+  })
+}
+
 test "a fee that is negative or isn't whole is refused by name" with scenarios {
   command = each("replay", "replay --tie 1:10", "ties")
   with_tool(() => {
