@@ -3,8 +3,8 @@
 import ./account { account }
 import ./comparison { Comparison }
 import ./differences { BidId }
-import ./helpers { spending_seasons, tying_comparisons }
-import ./model { Model, ModelRound, order_in }
+import ./helpers { second_look_seasons, spending_seasons, tying_comparisons }
+import ./model { Model, ModelRound, order_in, owner_in, team_in }
 import ./replay { Side }
 import ./tie { TieId }
 
@@ -95,4 +95,35 @@ fn stays_swapped(model: Model, at: TieId, pair: [Text], until: Size) -> Bool {
   at.week < until and orders[0] != orders[1] and every week in at.week + 1..=until {
     Side.all.map(side => order_in(model.night(side, week).opening, pair)) == orders
   }
+}
+
+test "a second look is blamed only if the old league still had a way to the claim" (seed: u64) {
+  set_time_limit(120s)
+  for season in second_look_seasons(seed) {
+    model = Model.of(season)
+    for difference in Comparison.of(season).differences {
+      if difference.cause is :rule(:second_look(id)) { expect could_be_rescued(model, id) }
+    }
+  }
+}
+
+// When the old module refused this bid, its manager could pay both for it and for another, whose
+// player was still to be had, and which would have mended what was wrong.
+fn could_be_rescued(model: Model, id: BidId) -> Bool {
+  (season, bid, night) = (model.season, model.bid(id), model.legacy[id.week])
+  turn = night.first_turn(id.index)
+  so_far = night.turns[..=night.time_of(id.index)]
+  season.weeks[id.week].any(other => {
+    mends = match turn.refusal {
+      some(:drop_missing) => bid.drop == other.player
+      some(:roster(:too_few(position))) => season.players[other.player] == position
+      some(:roster(:too_many(position))) => other.drop.map(drop => season.players[drop]) == position
+      else => false
+    }
+
+    mends
+      and other.manager == bid.manager
+      and so_far.all(earlier => owner_in(earlier.before, other.player) is none)
+      and bid.amount + other.amount + 2 * season.fee <= team_in(turn.before, bid.manager).budget
+  })
 }

@@ -142,14 +142,51 @@ fn tangled_season(seed: u64, fee: Dollars = 0, amounts: Int = 3) -> Season {
   Season(players, opening, weeks, fee)
 }
 
+// Ames goes to Ada in the old league, and to Ben in the new.
+fn tie_for_ames() -> List<Bid> {
+  [bid("Ada", 9, "WR Cole", "WR 1 of Ada"), bid("Ada", 5, "RB Ames"), bid("Ben", 5, "RB Ames")]
+}
+
+// Seasons in which bids wait for wins that the old league may already have made, given to someone
+// else, or be too poor to make.
+pub fn second_look_seasons(seed: u64) -> List<Season> {
+  var rng = random.new(seed)
+  usual = [
+    bid("Ben", 6, "RB Bell", "WR 1 of Ben"),
+    bid("Ben", 5, "WR Dunn", "RB Bell"),
+    bid("Ben", 4, "K Eng", "RB Bell"),
+    bid("Ben", 4, "WR 1 of Ada", "K 1 of Ben"),
+    bid("Ben", 1, "RB Bell", "RB 1 of Ben"),
+    bid("Ben", 1, "K Eng", "RB Ames"),
+    bid("Ben", 0, "QB Fox", "RB Ames"),
+    bid("Ada", 5, "K Eng", "RB Ames"),
+    bid("Ada", 5, "RB Bell", "RB Ames"),
+    bid("Ada", 3, "QB Fox", "WR 1 of Ada"),
+    bid("Ada", 0, "WR 1 of Ada", "WR 2 of Ada"),
+    bid("Cy", 4, "QB Fox", "RB Ames"),
+    bid("Cy", 2, "WR Dunn", "WR 2 of Cy"),
+    bid("Cy", 0, "RB Ames", "RB 1 of Cy"),
+  ]
+
+  seasons = List.filled_by(12, _ => {
+    weeks = List.filled_by(2, _ => {
+      usual
+        .filter(_ => rng.chance(0.5))
+        .map(offer => Bid { ..offer, amount: offer.amount + rng.below(3) })
+    })
+
+    Season(positions(), teams(16 + rng.below(20)), [tie_for_ames()] + weeks, rng.below(2))
+  })
+
+  seasons + [tangled_season(seed), waiting_season(seed)]
+}
+
 // It's rare for a bid to win under both processings, but only on a second look under the new one.
 // So this opens with a tie that gives Ames to Ben in the new league, where he holds up Ben's bid
 // for Bell. The later weeks vary the bids that could depend on that.
 fn delayed_season(seed: u64, fee: Dollars = 0) -> Season {
   var rng = random.new(seed)
-  var weeks: List<List<Bid>> = [
-    [bid("Ada", 9, "WR Cole", "WR 1 of Ada"), bid("Ada", 5, "RB Ames"), bid("Ben", 5, "RB Ames")],
-  ]
+  var weeks: List<List<Bid>> = [tie_for_ames()]
 
   usual = [
     bid("Ben", 4, "K Eng"),
