@@ -1,7 +1,10 @@
 # Notes
 
 ## Open questions about the spec
-None.
+- How much should a second look be blamed where a second cause was needed too? It isn't blamed if, at
+  the claim's turn, the old league had already lost the players or the money that the claim needed.
+  It still is if the win that it waited for fails there for another reason, such as a tie later that
+  night or a missing drop, or if the roster checks would then have refused the claim.
 
 ## Rules that must always hold
 These hold in a turned league too, except for 4 and 6.
@@ -61,9 +64,13 @@ These hold in a turned league too, except for 4 and 6.
 - Where either of two causes was enough, the account names the earlier. If a manager opens the night
   behind in the new league alone, a lost tie is put down to that, even if a win that night would have
   sent them back anyway.
-- A second look is an origin of its own, even if the win that it waited for came from a tie.
 - A second look is an origin only if the wins that the claim waited through would lift the old
   module's refusal. Otherwise the account names the difference behind that refusal.
+- When the claim's turn came in the old league, such a win also has to have been for a player who was
+  still free, with enough money left for both. Otherwise the account names the difference that took or
+  dropped the player, or goes by the rule for a short budget.
+- A second look that passes both tests is an origin of its own, even if the win that it waited for
+  came from a tie.
 - A tie is given as the cause only if the two bids were taken in opposite orders. If an equal bid
   had its turn first under both and was refused under one, the other follows from that refusal.
 - A claim that won under both, but only on a second look under the new, can change a later claim.

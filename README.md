@@ -151,7 +151,8 @@ ties. Half of the seasons have a fee. That covers:
 - Each cause. The difference that a claim "follows from" is the latest one that took its player, or
   that moved the roster or ownership toward its loss. Where a delayed win
   did that, it's the difference that held that win up. A second look is named only if the wait eased
-  what stopped the claim under the old module.
+  what stopped the claim under the old module, and the old league still had a free player and the
+  money to do the same.
 - The rule for a short budget and, apart from that rule, that the origin named had cost the manager
   money.
 - The rule for a changed priority order and, apart from that rule, that the claim or tie named changed

@@ -3,9 +3,9 @@
 import ./commissioner { Refusal }
 import ./comparison { Comparison }
 import ./differences { BidId, Difference, Tie }
-import ./helpers { drawn_seasons, spending_seasons, tying_comparisons }
+import ./helpers { drawn_seasons, second_look_seasons, spending_seasons, tying_comparisons }
 import ./league { Bid, Team }
-import ./model { Model, model_ties, owner_in, place_in, team_in }
+import ./model { Model, Turn, model_ties, owner_in, place_in, team_in }
 import ./replay { Side }
 import ./tie { TieId }
 
@@ -21,6 +21,11 @@ test "a short budget is put down to the origin that had cost most" (seed: u64) {
 test "a changed priority order is put down to the last round that settled it" (seed: u64) {
   set_time_limit(300s)
   for compared in tying_comparisons(seed) { check_causes(compared) }
+}
+
+test "a late win that the old league had no way to is put down to what was in the way" (seed: u64) {
+  set_time_limit(120s)
+  for season in second_look_seasons(seed) { check_causes(Comparison.of(season)) }
 }
 
 test "every difference in a turned league goes back to its tie" (seed: u64) {
@@ -78,7 +83,9 @@ fn expected_cause(model: Model, found: [Difference], id: BidId, won_under: Side)
     return :award(costliest_win(model, found, id, lost_under))
   }
 
-  if won_under is :shadow and waiting_eased_old_refusal(model, id) { return :second_look }
+  if won_under is :shadow and waiting_eased_old_refusal(model, id) {
+    return cause_of_late_win(model, found, id)
+  }
 
   some(:taken(index)) = model.first_turn(lost_under, id).refusal
     else return :award(award_behind_refusal(model, id, lost_under))
@@ -124,6 +131,45 @@ fn waiting_eased_old_refusal(model: Model, id: BidId) -> Bool {
   night = model.shadow[id.week]
   pressure(model, night.turns[night.time_of_win(id.index)].before, refusal, model.bid(id))
     < pressure(model, night.first_turn(id.index).before, refusal, model.bid(id))
+}
+
+// It would also need a win that eased it to be still possible there, at the bid's turn.
+fn cause_of_late_win(model: Model, found: [Difference], id: BidId) -> Expected {
+  (bid, bids) = (model.bid(id), model.season.weeks[id.week])
+  (legacy, shadow) = (model.legacy[id.week], model.shadow[id.week])
+  now = legacy.time_of(id.index)
+  waited =
+    easing_wins(model, id, shadow.turns[shadow.time_of(id.index)..shadow.time_of_win(id.index)])
+  open = (waited + easing_wins(model, id, legacy.turns[now..])).filter(index => {
+    legacy.turns[..=now].all(turn => owner_in(turn.before, bids[index].player) is none)
+  })
+
+  left = team_in(legacy.turns[now].before, bid.manager).budget - bid.amount - 2 * model.season.fee
+  if open.any(index => bids[index].amount <= left) { return :second_look }
+  if open.any(index => waited.has(index)) {
+    return :award(costliest_win(model, found, id, :legacy))
+  }
+
+  missed = waited.filter(index => not legacy.awards().has(index))
+  changed = model.changed()
+  last_move = changed[..changed.find(id) else panic("it changed")].last_where(other => {
+    missed.any(
+      index => [model.bid(other).player, model.bid(other).drop else ""].has(bids[index].player)
+    )
+  })
+
+  :award(last_move else award_behind_refusal(model, id, :legacy))
+}
+
+// The wins among these turns that ease the old module's refusal of this bid.
+fn easing_wins(model: Model, id: BidId, turns: [Turn]) -> List<Size> {
+  refusal = model.first_turn(:legacy, id).refusal else panic("it won under the new alone")
+  turns
+    .filter(turn => {
+      pressure(model, turn.after, refusal, model.bid(id))
+        < pressure(model, turn.before, refusal, model.bid(id))
+    })
+    .map(turn => turn.index)
 }
 
 // How near these teams are to bringing this refusal on the bid.

@@ -147,7 +147,10 @@ fn Tracer.cause(self, id: BidId, won_under: Side) -> Cause {
   if refusal is :over_budget(_) { return :follows(@cause_of_short_budget(id, lost_under)) }
 
   :taken(index) = refusal else {
-    if won_under is :shadow and @waiting_lifts(refusal, id) { return :rule(:second_look(id)) }
+    if won_under is :shadow and @waiting_lifts(refusal, id) {
+      return @cause_of_late_win(refusal, id)
+    }
+
     return :follows(@cause_of_refusal(id, lost_under))
   }
 
@@ -192,15 +195,61 @@ fn Tracer.time_of_win(self, difference: Difference) -> (Int, Int) {
   (id.week, awards.find(id.index) else panic("a difference won under one side"))
 }
 
-// Whether the manager's wins between this bid's turn and its award, under the new processing, would
-// lift the old module's refusal. If not, a second look would have made no difference there.
-fn Tracer.waiting_lifts(self, refusal: Refusal, id: BidId) -> Bool {
-  night = @weeks[id.week].shadow
-  wins = night.awards_to(@bid(id).manager)
+// The manager's wins between this bid's turn and its award, under the new processing.
+fn Tracer.wins_while_waiting(self, id: BidId) -> List<Size> {
+  wins = @weeks[id.week].shadow.awards_to(@bid(id).manager)
   end = wins.find(id.index) else panic("it won under the new processing")
   start = wins.find_where(index => @turn(BidId { ..id, index }) >= @turn(id))
     else panic("the bid itself is among them")
-  wins[start..end].sum(index => @push_toward(refusal, @bid(id), night.bids[index])) < 0
+  copy wins[start..end]
+}
+
+// Whether those wins would lift the old module's refusal. If not, a second look would have made no
+// difference there.
+fn Tracer.waiting_lifts(self, refusal: Refusal, id: BidId) -> Bool {
+  bids = @weeks[id.week].shadow.bids
+  @wins_while_waiting(id).sum(index => @push_toward(refusal, @bid(id), bids[index])) < 0
+}
+
+// The wait would lift the old module's refusal. But going back could help only if the old league
+// could still make such a win when it refused this bid, and then pay for both.
+fn Tracer.cause_of_late_win(self, refusal: Refusal, id: BidId) -> Cause {
+  legacy = @weeks[id.week].legacy
+  waited = @wins_while_waiting(id)
+
+  // A win of the old league's own would do as well as one that the bid waited for.
+  lifting = (waited + legacy.awards()).filter(
+    index => @push_toward(refusal, @bid(id), legacy.bids[index]) < 0
+  )
+  open = lifting.filter(index => @was_free_in_old(legacy.bids[index].player, id))
+  spare = @budget_in_old(id) - @price(@bid(id))
+  if open.any(index => @price(legacy.bids[index]) <= spare) { return :rule(:second_look(id)) }
+  if open.any(index => waited.has(index)) { return :follows(@cause_of_short_budget(id, :legacy)) }
+
+  // Each win that it waited for was missed there, or was made already and had been used up.
+  missed =
+    lifting.filter(index => not legacy.has_won(index)).map(index => legacy.bids[index].player)
+  last_move = @found.find_last_where(difference => {
+    moved = @bid(difference.id)
+    missed.any(player => moved.player == player or moved.drop == player)
+  })
+
+  :follows(last_move else @cause_of_refusal(id, :legacy))
+}
+
+// Whether a player could still be won when this bid's turn came under the old module.
+fn Tracer.was_free_in_old(self, player: Str, id: BidId) -> Bool {
+  night = @weeks[id.week].legacy
+  index = night.winners.get(player) else return not night.opening.owners.has(player)
+  @turn(BidId { ..id, index }) > @turn(id)
+}
+
+// What this bid's manager had left when its turn came under the old module.
+fn Tracer.budget_in_old(self, id: BidId) -> Int {
+  night = @weeks[id.week].legacy
+  manager = @bid(id).manager
+  paid = night.awards_to(manager).filter(index => @turn(BidId { ..id, index }) < @turn(id))
+  night.opening.budget(manager) - paid.sum(index => @price(night.bids[index]))
 }
 
 // Two equal bids were taken in opposite orders. If the night began with their managers in the same

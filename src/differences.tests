@@ -149,6 +149,42 @@ test "a second look isn't the cause where going back wouldn't have helped the ol
   expect causes_after_tie([stopped, bid("Ada", 0, "K Eng", "WR 2 of Ada")]) == [:follows(0)]
 }
 
+test "a second look isn't the cause if the old league had given away the player that it waited for" {
+  waiting = [bid("Cy", 4, "QB Fox", "RB Bell"), bid("Cy", 1, "RB Bell")]
+  expect causes_after_tie(waiting + [bid("Ada", 5, "RB Bell", "RB Ames")])[1] == :follows(2)
+
+  // Ames is free in the new league alone.
+  for_ames = [bid("Cy", 4, "QB Fox", "RB Ames"), bid("Cy", 1, "RB Ames")]
+  found = trace([tied_week(), [bid("Ben", 1, "RB Bell", "RB Ames")], for_ames])
+  expect found[3].id == id(2, 0) and found[3].cause == :follows(2)
+}
+
+test "a second look is still the cause if another win in the old league would have done as well" {
+  // Cy has to drop a running back to make room for Bell. He does so for Fox in the new league. In
+  // the old one Ada takes Fox, and he does so for Eng.
+  found = trace([
+    tied_week(),
+    [bid("Ben", 1, "WR Dunn", "RB 1 of Ben")],
+    [bid("Cy", 1, "RB 1 of Ben")],
+    [
+      bid("Ada", 5, "QB Fox", "RB Ames"),
+      bid("Cy", 4, "RB Bell", "WR 1 of Cy"),
+      bid("Cy", 2, "QB Fox", "RB 1 of Cy"),
+      bid("Cy", 1, "K Eng", "RB 1 of Cy"),
+    ],
+  ])
+
+  expect found[3].id == id(3, 1) and found[3].cause == :rule(:second_look(id(3, 1)))
+}
+
+test "a second look isn't the cause if the old league couldn't have paid for both wins" {
+  // Ames has left Ada with $86 in the old league.
+  dunn = bid("Ada", 1, "WR Dunn", "WR 2 of Ada")
+  expect causes_after_tie([bid("Ada", 86, "K Eng", "WR Dunn"), dunn]) == [:follows(0)]
+  expect causes_after_tie([bid("Ada", 85, "K Eng", "WR Dunn"), dunn])
+    == [:rule(:second_look(id(1, 0)))]
+}
+
 // After `tied_week`, Ben wins Bell in both leagues. But in the new one he has too many running
 // backs until he drops Ames, so that takes a second look.
 fn delayed_win() -> List<Bid> {
