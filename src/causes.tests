@@ -3,10 +3,14 @@
 import ./commissioner { Refusal }
 import ./comparison { Comparison }
 import ./differences { BidId, Difference, Tie }
-import ./helpers { drawn_seasons, second_look_seasons, spending_seasons, tying_comparisons }
+import ./helpers {
+  bid, drawn_seasons, positions, second_look_seasons, spending_seasons, teams, tie_for_ames,
+  tying_comparisons,
+}
 import ./league { Bid, Team }
 import ./model { Model, Turn, model_ties, owner_in, place_in, team_in }
 import ./replay { Side }
+import ./season { Season }
 import ./tie { TieId }
 
 test "each difference is put down to what really brought it about" (seed: u64) {
@@ -26,6 +30,15 @@ test "a changed priority order is put down to the last round that settled it" (s
 test "a late win that the old league had no way to is put down to what was in the way" (seed: u64) {
   set_time_limit(120s)
   for season in second_look_seasons(seed) { check_causes(Comparison.of(season)) }
+}
+
+test "a rival that was refused while a bid waited didn't lose a tie to it" {
+  // In the new league Cy's turn comes first, but Ben has no room for Bell when his comes.
+  waiting = [bid("Cy", 5, "RB Bell", "K 1 of Cy"), bid("Cy", 5, "K Eng")]
+  weeks: List<List<Bid>> = [tie_for_ames(), waiting + [bid("Ben", 5, "RB Bell", "WR 1 of Ben")]]
+  compared = Comparison.of(Season(positions(), teams(), weeks))
+  expect compared.differences[2..].map(found => found.cause) == [:follows(1), :follows(2)]
+  check_causes(compared)
 }
 
 test "every difference in a turned league goes back to its tie" (seed: u64) {
@@ -90,10 +103,10 @@ fn expected_cause(model: Model, found: [Difference], id: BidId, won_under: Side)
   some(:taken(index)) = model.first_turn(lost_under, id).refusal
     else return :award(award_behind_refusal(model, id, lost_under))
 
-  // If the rival had its turn first here too, it wasn't the order that stopped it.
+  // If the rival had its turn here while the player was free, it wasn't the order that stopped it.
   rival = BidId { week: id.week, index }
   night = model.night(won_under, id.week)
-  if night.time_of(rival.index) < night.time_of(id.index) { return :award(rival) }
+  if night.time_of(rival.index) < night.time_of_win(id.index) { return :award(rival) }
 
   if won_under is :legacy {
     cause_of_swap(model, id, rival)

@@ -143,7 +143,7 @@ fn tangled_season(seed: u64, fee: Dollars = 0, amounts: Int = 3) -> Season {
 }
 
 // Ames goes to Ada in the old league, and to Ben in the new.
-fn tie_for_ames() -> List<Bid> {
+pub fn tie_for_ames() -> List<Bid> {
   [bid("Ada", 9, "WR Cole", "WR 1 of Ada"), bid("Ada", 5, "RB Ames"), bid("Ben", 5, "RB Ames")]
 }
 
