@@ -218,9 +218,8 @@ fn Tracer.cause_of_late_win(self, refusal: Refusal, id: BidId) -> Cause {
   waited = @wins_while_waiting(id)
 
   // A win of the old league's own would do as well as one that the bid waited for.
-  lifting = (waited + legacy.awards()).filter(
-    index => @push_toward(refusal, @bid(id), legacy.bids[index]) < 0
-  )
+  wins = waited + legacy.awards()
+  lifting = wins.filter(index => @push_toward(refusal, @bid(id), legacy.bids[index]) < 0)
   open = lifting.filter(index => @was_free_in_old(legacy.bids[index].player, id))
   spare = @budget_in_old(id) - @price(@bid(id))
   if open.any(index => @price(legacy.bids[index]) <= spare) { return :rule(:second_look(id)) }
