@@ -143,28 +143,30 @@ In the reports:
 
 ## What's only tested
 
-Drawn seasons, of three managers and up to six weeks, are compared with a slow model of both
-processings that has its own roster rules (src/model.tests). So is the turned league of each of their
-ties. Half of the seasons have a fee. That covers:
+Drawn seasons, of three managers and up to seven weeks, are compared with a slow model of both
+processings that has its own roster rules (src/model.tests). So are their turned leagues. Many of the
+seasons have a fee. That covers:
 
 - The old module's choice of winners, and the reason that either processing gives for a refusal.
 - Each cause. The difference that a claim "follows from" is the latest one that took its player, or
-  that moved the roster or ownership toward its loss. Where a delayed win
-  did that, it's the difference that held that win up. A second look is named only if the wait eased
-  what stopped the claim under the old module, and the old league still had a free player and the
-  money to do the same.
-- The rule for a short budget and, apart from that rule, that the origin named had cost the manager
-  money.
-- The rule for a changed priority order and, apart from that rule, that the claim or tie named changed
-  which of the two managers was ahead. That's judged by their wins at its amount, and not by replaying
-  the season without it.
+  that moved the roster or ownership toward its loss. Where a delayed win did that, it's the difference
+  that held that win up. A short budget goes by the rule above, and a changed priority order and a
+  second look by those in NOTES.md.
 - Each sentence of an account and of the overview, with its places, amounts and players, such as
-  whom a manager misses or drops, and which win a second look waited for. An entry that says that a
-  manager couldn't pay has the amounts that show why.
+  whom a manager misses or drops, and which win a second look waited for.
 - A turned league's winners and reasons from its tie on, and that every difference goes back to that
   tie.
 - Every figure of `ties`, that each row agrees with `replay --tie`, and that no tie is left out.
   `ties` skips the later weeks of a tie that changes neither its night's winners nor the league.
+
+That model picks causes by the program's own rules, so src/blame.tests checks drawn seasons without them:
+
+- The origin that's blamed for a short budget had cost the manager money.
+- An entry that says that a manager couldn't pay has the amounts that show why.
+- The claim or tie that's blamed for a changed priority order changed which of the two managers was
+  ahead. That's judged by their wins at its amount, and not by replaying the season without it.
+- Where a second look is blamed, the old league still had a free player who would have mended the
+  refusal, and the money for both claims.
 
 These are tested in other ways:
 
