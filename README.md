@@ -2,7 +2,7 @@
 
 Replays a fantasy football season's waiver claims through the commissioner's old Python module and
 through a new claim processing. It shows how each changed tie spreads through the season, and gives
-each manager an account of the claims that end differently. It can also turn one tie alone, and rank
+each manager an account of the claims that win under one and lose under the other. It can also turn one tie alone, and rank
 the ties by what each changes.
 
 Both take the highest bid first, send each winner to the back of the priority order, and use the old
@@ -88,6 +88,15 @@ named an owned player or a drop who wasn't theirs. Managers would rarely have ma
 columns are for the season's end. The most changed claims come first, then the earlier week, then the
 higher amount. `--manager NAME` keeps the ties that change a claim of that manager's, with the whole
 league's figures.
+
+## Known limits
+
+- **The cause that's named needn't be the only one.** In particular, a second look is still blamed if
+  the win that it waited for fails in the old league for another reason, such as a tie later that night
+  or a missing drop, or if the roster checks would then have refused the claim.
+- **Two origins can share a title.** `replay --seed 276` has two sections called "What came of the week 4
+  tie between Esme and Ada", one for $10 and one for $5, and an account doesn't say which it means.
+- **`ties` can take a minute or more for 100 managers,** since it replays the season once for each tie.
 
 ## What's proved
 
