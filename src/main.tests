@@ -140,7 +140,7 @@ test "a value of --tie that is malformed or names no tie is repeated" with scena
         == refused("{value} isn't one of the season's ties")
     }
 
-    for value in ["10", "0:10", "-1:10", "-x", "1:10:2", "1:99999999999999999999"] {
+    for value in ["10", "0:10", "-1:10", "-x", "1:10:2", "1:$10", "1:99999999999999999999"] {
       expect run_command("replay season.json --tie {value}")
         == refused("--tie takes WEEK:AMOUNT, and not \"{value}\"")
     }
@@ -456,6 +456,53 @@ test "a second look isn't blamed if the old league had used up the drop" with sc
 
   with_tool(() => {
     expect run_command("replay -", input: season) == prints_report("drop-gone.txt")
+  })
+}
+
+test "a second look isn't blamed if the old league couldn't pay for both wins" with scenarios {
+  season =
+    season_with([tie_for_nettles(), [bid("Ada", 70, "Oxbow", "Thistle"), bid("Ada", 1, "Thistle")]])
+
+  with_tool(() => {
+    expect run_command("replay - --manager Ada", input: season)
+      == prints_report("too-poor-for-both.txt")
+  })
+}
+
+test "a claim for one's own player follows from the drop that freed him elsewhere" with scenarios {
+  season = season_with([
+    tie_for_nettles(),
+    [bid("Ada", 15, "Oxbow", "Nettles")],
+    [bid("Ben", 4, "Nettles")],
+  ])
+
+  with_tool(() => {
+    expect run_command("replay -", input: season) == prints_report("already-owned.txt")
+  })
+}
+
+test "a full roster follows from the win that took its last spot" with scenarios {
+  season = season_with([
+    tie_for_vetch(),
+    [bid("Ben", 3, "Nettles"), bid("Ben", 2, "Oxbow"), bid("Ben", 1, "Thistle")],
+  ])
+
+  with_tool(() => {
+    expect run_command("replay - --manager Ben", input: season) == prints_report("roster-full.txt")
+  })
+}
+
+test "room at a position follows from the player who was missed" with scenarios {
+  season = season_with([tie_for_vetch(), [bid("Ada", 4, "Wren")]])
+  with_tool(() => {
+    expect run_command("replay - --manager Ada", input: season) == prints_report("third-kicker.txt")
+  })
+}
+
+test "a season in which nothing changes has every week and account all the same" with scenarios {
+  season = season_with([[bid("Ben", 5, "Nettles"), bid("Ada", 5, "Nettles")], []])
+  with_tool(() => {
+    expect run_command("replay -", input: season) == prints_report("no-changes.txt")
   })
 }
 
