@@ -1,10 +1,10 @@
 // Finds the bids that ended differently, and traces each to the change of rule that it began with.
-import ./commissioner { Position, Refusal }
-import ./league { Bid, Dollars }
+import ./causes/trail { Trail }
+import ./commissioner { Refusal }
+import ./league { Bid }
 import ./replay { Side, Week }
 import ./round { Round }
 import ./season { Season }
-import ./single_pass { legacy_turn }
 import ./tie { TieId }
 
 // One of a season's bids. Both numbers count from 0.
@@ -55,10 +55,10 @@ spec fn lists_week(found: [Difference], number: Int, week: Week) -> Bool {
 pub fn find(season: Season, weeks: [Week], turned_tie: TieId? = none) -> List<Difference> {
   claim are_differences(result, weeks)
 
-  var tracer = Tracer { positions: season.players, fee: season.fee, turned_tie, weeks, found: [] }
-  for week in 0..weeks.size { tracer.add_week(week) }
+  var trail = Trail { positions: season.players, fee: season.fee, turned_tie, weeks, found: [] }
+  for week in 0..weeks.size { add_week(edit trail, week) }
 
-  tracer.found
+  trail.found
 }
 
 pub fn changed_bids(week: Week) -> List<Size> {
@@ -77,189 +77,178 @@ pub fn changed_bids(week: Week) -> List<Size> {
   changed
 }
 
-type Tracer {
-  positions: read Map<Text, Position>,
-  fee: Dollars,
-  turned_tie: TieId?,
-  weeks: [Week],
-  found: List<Difference>,
-}
+fn add_week(edit trail: Trail, week: Size) {
+  proved require week < trail.weeks.size and are_differences(trail.found, trail.weeks[..week])
 
-fn Tracer.bid(self, id: BidId) -> read Bid { @weeks[id.week].legacy.bids[id.index] }
+  claim identical(trail.weeks, old trail.weeks)
+    and are_differences(trail.found, trail.weeks[..=week])
 
-fn Tracer.turn(self, id: BidId) -> (Int, (Int, Int, Int)) {
-  (id.week, legacy_turn(@weeks[id.week].legacy, id.index))
-}
+  indexes = changed_bids(trail.weeks[week]).sorted_by(index => trail.turn(BidId { week, index }))
 
-fn Tracer.count_before(self, id: BidId) -> Size {
-  @found.partition_point(difference => @turn(difference.id) < @turn(id))
-}
-
-fn Tracer.position_of(self, id: BidId) -> Size? {
-  position = @count_before(id)
-  if @found.get(position)?.id == id { position } else { none }
-}
-
-fn Tracer.add_week(edit self, week: Size) {
-  proved require week < @weeks.size and are_differences(@found, @weeks[..week])
-
-  claim identical(@weeks, old @weeks) and are_differences(@found, @weeks[..=week])
-
-  indexes = changed_bids(@weeks[week]).sorted_by(index => @turn(BidId { week, index }))
-
-  spec start = @found.size
+  spec start = trail.found.size
   for done, index in indexes {
-    invariant identical(@weeks, old @weeks) and @found.size == start + done
-    invariant every at in start..@found.size {
-      @found[at].id.week == week
-        and @found[at].id.index == indexes[at - start]
-        and is_difference(@found[at], @weeks)
+    invariant identical(trail.weeks, old trail.weeks) and trail.found.size == start + done
+    invariant every at in start..trail.found.size {
+      trail.found[at].id.week == week
+        and trail.found[at].id.index == indexes[at - start]
+        and is_difference(trail.found[at], trail.weeks)
     }
 
-    @add(BidId { week, index })
+    add(edit trail, BidId { week, index })
   }
 
-  prove lists_week(@found, week, @weeks[week])
-  prove @found.all_distinct(difference => difference.id)
+  prove lists_week(trail.found, week, trail.weeks[week])
+  prove trail.found.all_distinct(difference => difference.id)
 }
 
-fn Tracer.add(edit self, id: BidId) {
-  claim identical(@weeks, old @weeks)
-  claim @found.last() is some(added)
-    and identical(@found, old @found + [added])
+fn add(edit trail: Trail, id: BidId) {
+  claim identical(trail.weeks, old trail.weeks)
+  claim trail.found.last() is some(added)
+    and identical(trail.found, old trail.found + [added])
     and added.id == id
-    and (added.won_under == :legacy) == @weeks[id.week].wins(:legacy, id.index)
+    and (added.won_under == :legacy) == trail.weeks[id.week].wins(:legacy, id.index)
 
-  won_under: Side = if @weeks[id.week].legacy.has_won(id.index) { :legacy } else { :shadow }
-  cause = @cause(id, won_under)
+  won_under: Side = if trail.weeks[id.week].legacy.has_won(id.index) { :legacy } else { :shadow }
+  cause = cause_of(trail, id, won_under)
   origin = match cause {
     :rule(first) => first
-    :follows(earlier) | :follows_in_priority(earlier) => @found[earlier].origin
+    :follows(earlier) | :follows_in_priority(earlier) => trail.found[earlier].origin
   }
 
-  @found.push(Difference { id, won_under, cause, origin })
+  trail.found.push(Difference { id, won_under, cause, origin })
 }
 
-fn Tracer.cause(self, id: BidId, won_under: Side) -> Cause {
-  week = @weeks[id.week]
+fn cause_of(trail: Trail, id: BidId, won_under: Side) -> Cause {
+  week = trail.weeks[id.week]
   lost_under = won_under.other()
-  refusal = week.night(lost_under).refusals[id.index]
-  if refusal is :over_budget(_) { return :follows(@cause_of_short_budget(id, lost_under)) }
+  refusal = trail.refusal(id, lost_under)
+  if refusal is :over_budget(_) {
+    return :follows(cause_of_short_budget(trail, id, lost_under))
+  }
 
   :taken(index) = refusal else {
-    if won_under is :shadow and @waiting_lifts(refusal, id) {
-      return @cause_of_late_win(refusal, id)
+    if won_under is :shadow and waiting_lifts(trail, refusal, id) {
+      return cause_of_late_win(trail, refusal, id)
     }
 
-    return :follows(@cause_of_refusal(id, lost_under))
+    return :follows(cause_of_refusal(trail, id, lost_under))
   }
 
   rival = BidId { week: id.week, index }
 
   // Each took the player before the other's turn, so they're equal bids that changed places.
   if week.night(won_under).refusals.get(rival.index) == :taken(id.index) {
-    return @cause_of_tie(match won_under {
+    return cause_of_tie(trail, match won_under {
       :legacy => Tie { legacy_first: id, shadow_first: rival }
       :shadow => Tie { legacy_first: rival, shadow_first: id }
     })
   }
 
   // The rival was ahead under both processings, and something else stopped it under one of them.
-  :follows(@position_of(rival) else panic("only one bid can win a player"))
+  :follows(trail.position_of(rival) else panic("only one bid can win a player"))
 }
 
 // Returns the latest win that took money under `short`, from the origin that had cost the manager
 // most there. The other side could pay, so that origin had cost more than nothing.
-fn Tracer.cause_of_short_budget(self, id: BidId, short: Side) -> Size {
+fn cause_of_short_budget(trail: Trail, id: BidId, short: Side) -> Size {
   var costs = Map<Origin, Int>(), wins = List<Size>()
-  for position, difference in @found[..@count_before(id)] {
-    bid = @bid(difference.id)
-    if bid.manager != @bid(id).manager or @price(bid) == 0 { continue }
-    if not @was_awarded_before(difference.id, difference.won_under, id) { continue }
+  for position, difference in trail.found[..trail.count_before(id)] {
+    bid = trail.bid(difference.id)
+    if bid.manager != trail.bid(id).manager or trail.price(bid) == 0 { continue }
+    if not trail.was_awarded_before(difference.id, difference.won_under, id) { continue }
 
     is_spent = difference.won_under == short
-    costs.get_or_insert(difference.origin, 0) += if is_spent { @price(bid) } else { -@price(bid) }
+    costs.get_or_insert(difference.origin, 0) += if is_spent {
+      trail.price(bid)
+    } else {
+      -trail.price(bid)
+    }
+
     if is_spent { wins.push(position) }
   }
 
-  wins.max_by(position => (costs[@found[position].origin], @time_of_win(@found[position])))
-    else panic("budgets differ only by what changed bids have cost")
+  wins.max_by(
+    position => (costs[trail.found[position].origin], time_of_win(trail, trail.found[position]))
+  ) else panic("budgets differ only by what changed bids have cost")
 }
 
-fn Tracer.price(self, bid: Bid) -> Int { bid.amount + @fee }
-
 // A second look can make a win later than the ones that are listed after it.
-fn Tracer.time_of_win(self, difference: Difference) -> (Int, Int) {
+fn time_of_win(trail: Trail, difference: Difference) -> (Int, Int) {
   id = difference.id
-  awards = @weeks[id.week].night(difference.won_under).awards()
+  awards = trail.weeks[id.week].night(difference.won_under).awards()
   (id.week, awards.find(id.index) else panic("a difference won under one side"))
 }
 
 // The manager's wins between this bid's turn and its award, under the new processing.
-fn Tracer.wins_while_waiting(self, id: BidId) -> List<Size> {
-  wins = @weeks[id.week].shadow.awards_to(@bid(id).manager)
+fn wins_while_waiting(trail: Trail, id: BidId) -> List<Size> {
+  wins = trail.weeks[id.week].shadow.awards_to(trail.bid(id).manager)
   end = wins.find(id.index) else panic("it won under the new processing")
-  start = wins.find_where(index => @turn(BidId { ..id, index }) >= @turn(id))
+  start = wins.find_where(index => trail.turn(BidId { ..id, index }) >= trail.turn(id))
     else panic("the bid itself is among them")
   copy wins[start..end]
 }
 
 // Whether those wins would lift the old module's refusal. If not, a second look would have made no
 // difference there.
-fn Tracer.waiting_lifts(self, refusal: Refusal, id: BidId) -> Bool {
-  bids = @weeks[id.week].shadow.bids
-  @wins_while_waiting(id).sum(index => @push_toward(refusal, @bid(id), bids[index])) < 0
+fn waiting_lifts(trail: Trail, refusal: Refusal, id: BidId) -> Bool {
+  bids = trail.weeks[id.week].shadow.bids
+  wins_while_waiting(trail, id)
+      .sum(index => push_toward(trail, refusal, trail.bid(id), bids[index]))
+    < 0
 }
 
 // The wait would lift the old module's refusal. But going back could help only if the old league
 // could still make such a win when it refused this bid, and then pay for both.
-fn Tracer.cause_of_late_win(self, refusal: Refusal, id: BidId) -> Cause {
-  legacy = @weeks[id.week].legacy
-  waited = @wins_while_waiting(id)
+fn cause_of_late_win(trail: Trail, refusal: Refusal, id: BidId) -> Cause {
+  legacy = trail.weeks[id.week].legacy
+  waited = wins_while_waiting(trail, id)
 
   // A win of the old league's own would do as well as one that the bid waited for.
   wins = waited + legacy.awards()
-  lifting = wins.filter(index => @push_toward(refusal, @bid(id), legacy.bids[index]) < 0)
-  open = lifting.filter(index => @was_free_in_old(legacy.bids[index].player, id))
-  spare = @budget_in_old(id) - @price(@bid(id))
-  if open.any(index => @price(legacy.bids[index]) <= spare) { return :rule(:second_look(id)) }
-  if open.any(index => waited.has(index)) { return :follows(@cause_of_short_budget(id, :legacy)) }
+  lifting = wins.filter(index => push_toward(trail, refusal, trail.bid(id), legacy.bids[index]) < 0)
+  open = lifting.filter(index => was_free_in_old(trail, legacy.bids[index].player, id))
+  spare = budget_in_old(trail, id) - trail.price(trail.bid(id))
+  if open.any(index => trail.price(legacy.bids[index]) <= spare) { return :rule(:second_look(id)) }
+  if open.any(index => waited.has(index)) {
+    return :follows(cause_of_short_budget(trail, id, :legacy))
+  }
 
   // Each win that it waited for was missed there, or was made already and had been used up.
   missed =
     lifting.filter(index => not legacy.has_won(index)).map(index => legacy.bids[index].player)
-  last_move = @found.find_last_where(difference => {
-    moved = @bid(difference.id)
+  last_move = trail.found.find_last_where(difference => {
+    moved = trail.bid(difference.id)
     missed.any(player => moved.player == player or moved.drop == player)
   })
 
-  :follows(last_move else @cause_of_refusal(id, :legacy))
+  :follows(last_move else cause_of_refusal(trail, id, :legacy))
 }
 
 // Whether a player could still be won when this bid's turn came under the old module.
-fn Tracer.was_free_in_old(self, player: Str, id: BidId) -> Bool {
-  night = @weeks[id.week].legacy
+fn was_free_in_old(trail: Trail, player: Str, id: BidId) -> Bool {
+  night = trail.weeks[id.week].legacy
   index = night.winners.get(player) else return not night.opening.owners.has(player)
-  @turn(BidId { ..id, index }) > @turn(id)
+  trail.turn(BidId { ..id, index }) > trail.turn(id)
 }
 
 // What this bid's manager had left when its turn came under the old module.
-fn Tracer.budget_in_old(self, id: BidId) -> Int {
-  night = @weeks[id.week].legacy
-  manager = @bid(id).manager
-  paid = night.awards_to(manager).filter(index => @turn(BidId { ..id, index }) < @turn(id))
-  night.opening.budget(manager) - paid.sum(index => @price(night.bids[index]))
+fn budget_in_old(trail: Trail, id: BidId) -> Int {
+  night = trail.weeks[id.week].legacy
+  manager = trail.bid(id).manager
+  paid =
+    night.awards_to(manager).filter(index => trail.turn(BidId { ..id, index }) < trail.turn(id))
+  night.opening.budget(manager) - paid.sum(index => trail.price(night.bids[index]))
 }
 
 // Two equal bids were taken in opposite orders. If the night began with their managers in the same
 // order under both processings, the tie-break did that. Otherwise the cause lies further back.
-fn Tracer.cause_of_tie(self, tie: Tie) -> Cause {
-  pair = [@bid(tie.legacy_first).manager, @bid(tie.shadow_first).manager]
-  opening = @weeks[tie.legacy_first.week].shadow.opening
+fn cause_of_tie(trail: Trail, tie: Tie) -> Cause {
+  pair = [trail.bid(tie.legacy_first).manager, trail.bid(tie.shadow_first).manager]
+  opening = trail.weeks[tie.legacy_first.week].shadow.opening
   if opening.place(pair[0]) < opening.place(pair[1]) { return :rule(:tie_break(tie)) }
 
   for week in reverse 0..tie.legacy_first.week {
-    if @cause_of_order(pair, week) is some(cause) { return cause }
+    if cause_of_order(trail, pair, week) is some(cause) { return cause }
   }
 
   panic("both leagues start in the same order")
@@ -267,19 +256,20 @@ fn Tracer.cause_of_tie(self, tie: Tie) -> Cause {
 
 // The pair ends this week in its order under the old module, and the other way round under the new
 // processing. Returns none if that's because of how they began the week.
-fn Tracer.cause_of_order(self, pair: [Text], week: Size) -> Cause? {
-  nights = @weeks[week]
+fn cause_of_order(trail: Trail, pair: [Text], week: Size) -> Cause? {
+  nights = trail.weeks[week]
   bids = nights.legacy.bids
   wins = Side.all.flat_map(side => pair.flat_map(manager => nights.night(side).awards_to(manager)))
 
   // Whoever won last is behind, so this goes back from the lowest amount.
   for amount in Set.of(wins.map(index => bids[index].amount)).keys().sorted() {
-    is_live = TieId { week, amount }.is_live(@turned_tie)
+    is_live = TieId { week, amount }.is_live(trail.turned_tie)
     legacy = Round.of(nights.legacy, pair, amount, is_live: false)
     shadow = Round.of(nights.shadow, pair, amount, is_live)
     deciding = [legacy.deciding_win(shadow), shadow.deciding_win(legacy)]
-    if deciding.filter_map(win => @position_of(BidId { week, index: try win })).max() is some(at) {
-      return :follows_in_priority(@holdup_behind(at) else at)
+    if deciding.filter_map(win => trail.position_of(BidId { week, index: try win })).max()
+        is some(at) {
+      return :follows_in_priority(holdup_behind(trail, at) else at)
     }
 
     if not (legacy.both_won() and shadow.both_won()) { continue }
@@ -299,59 +289,60 @@ fn Tracer.cause_of_order(self, pair: [Text], week: Size) -> Cause? {
 
 // If the manager's last win that night was only delayed, returns what held it up, so long as that
 // also brought about this difference. A wait alone changes nobody's place.
-fn Tracer.holdup_behind(self, position: Size) -> Size? {
-  difference = @found[position]
-  week = @weeks[difference.id.week]
-  last = try week.shadow.awards_to(@bid(difference.id).manager).last()
+fn holdup_behind(trail: Trail, position: Size) -> Size? {
+  difference = trail.found[position]
+  week = trail.weeks[difference.id.week]
+  last = try week.shadow.awards_to(trail.bid(difference.id).manager).last()
   if not (week.legacy.has_won(last) and week.shadow.won_on_second_look(last)) { return none }
 
-  holdup = @cause_of_refusal(BidId { ..difference.id, index: last }, :shadow)
+  holdup = cause_of_refusal(trail, BidId { ..difference.id, index: last }, :shadow)
   if difference.cause == :follows(holdup) { holdup } else { none }
 }
 
 // Returns the latest difference that helped to get this bid refused on one side only.
-fn Tracer.cause_of_refusal(self, id: BidId, side: Side) -> Size {
-  culprit = @found[..@count_before(id)].find_last_where(difference => {
-    @helps_refuse(difference.id, difference.won_under, id, side)
-      and @was_awarded_before(difference.id, difference.won_under, id)
+fn cause_of_refusal(trail: Trail, id: BidId, side: Side) -> Size {
+  culprit = trail.found[..trail.count_before(id)].find_last_where(difference => {
+    helps_refuse(trail, difference.id, difference.won_under, id, side)
+      and trail.was_awarded_before(difference.id, difference.won_under, id)
   })
 
   // A bid that won under both can be to blame too, if it was still waiting for its second look.
   // Then the cause is whatever held it up.
-  week = @weeks[id.week]
+  week = trail.weeks[id.week]
   delayed = week.legacy.awards().map(index => BidId { week: id.week, index }).last_where(award => {
-    @bid(award).manager == @bid(id).manager
+    trail.bid(award).manager == trail.bid(id).manager
       and week.shadow.won_on_second_look(award.index)
-      and @turn(award) < @turn(id)
-      and @helps_refuse(award, :legacy, id, side)
-      and not @was_awarded_before(award, :shadow, id)
+      and trail.turn(award) < trail.turn(id)
+      and helps_refuse(trail, award, :legacy, id, side)
+      and not trail.was_awarded_before(award, :shadow, id)
   })
 
-  if delayed is some(award) and not (culprit is some(later) and later >= @count_before(award)) {
-    return @cause_of_refusal(award, :shadow)
+  if delayed is some(award)
+      and not (culprit is some(later) and later >= trail.count_before(award)) {
+    return cause_of_refusal(trail, award, :shadow)
   }
 
   culprit else panic("the two processings refuse a bid alike until its team or its player differs")
 }
 
 // Whether an award that's made under just one processing helps to get a bid refused under `side`.
-fn Tracer.helps_refuse(self, award: BidId, made_under: Side, id: BidId, side: Side) -> Bool {
-  refusal = @weeks[id.week].night(side).refusals[id.index]
-  push = @push_toward(refusal, @bid(id), @bid(award))
+fn helps_refuse(trail: Trail, award: BidId, made_under: Side, id: BidId, side: Side) -> Bool {
+  refusal = trail.refusal(id, side)
+  push = push_toward(trail, refusal, trail.bid(id), trail.bid(award))
   if made_under == side { push > 0 } else { push < 0 }
 }
 
 // How much awarding `awarded` does to bring about this refusal of `bid`. It's negative if the award
 // helps to avoid it.
-fn Tracer.push_toward(self, refusal: Refusal, bid: Bid, awarded: Bid) -> Int {
+fn push_toward(trail: Trail, refusal: Refusal, bid: Bid, awarded: Bid) -> Int {
   if refusal is not :owned(_) and awarded.manager != bid.manager { return 0 }
 
   match refusal {
     :owned(_) => net_gain(awarded, player => player == bid.player)
     :drop_missing => -net_gain(awarded, player => bid.drop == player)
     :roster(:full) => net_gain(awarded, _ => true)
-    :roster(:too_many(position)) => net_gain(awarded, player => @positions[player] == position)
-    :roster(:too_few(position)) => -net_gain(awarded, player => @positions[player] == position)
+    :roster(:too_many(position)) => net_gain(awarded, player => trail.positions[player] == position)
+    :roster(:too_few(position)) => -net_gain(awarded, player => trail.positions[player] == position)
     :over_budget(_) => panic("a short budget is traced by what each origin cost")
     :taken(_) => panic("a bid whose player was taken is traced through its rival")
   }
@@ -361,14 +352,4 @@ fn Tracer.push_toward(self, refusal: Refusal, bid: Bid, awarded: Bid) -> Int {
 fn net_gain(bid: Bid, counts: fn(Str) -> Bool) -> Int {
   added = if counts(bid.player) { 1 } else { 0 }
   if bid.drop is some(dropped) and counts(dropped) { added - 1 } else { added }
-}
-
-// Whether an award that's earlier in the old order had taken effect when this bid's turn came.
-// Another manager's has none until next week, and a second look can put off the manager's own.
-fn Tracer.was_awarded_before(self, award: BidId, side: Side, id: BidId) -> Bool {
-  if award.week < id.week { return true }
-
-  own_awards = @weeks[id.week].night(side).awards_to(@bid(id).manager)
-  position = own_awards.find(award.index) else return false
-  own_awards[..position].all(index => @turn(BidId { week: id.week, index }) < @turn(id))
 }

@@ -1,5 +1,6 @@
 import random
 import ./helpers { bid, positions, random_bids, seasons_with_fees, teams }
+import ./league { Bid, Dollars }
 import ./replay { replay }
 
 fn trace(take weeks: List<List<Bid>>, fee: Dollars = 0) -> List<Difference> {
