@@ -1,7 +1,8 @@
 // Finds the bids that ended differently, and traces each to the change of rule that it began with.
+import ./causes/refusal { cause_of_refusal, push_toward }
+import ./causes/short_budget { cause_of_short_budget }
 import ./causes/trail { Trail }
 import ./commissioner { Refusal }
-import ./league { Bid }
 import ./replay { Side, Week }
 import ./round { Round }
 import ./season { Season }
@@ -148,37 +149,6 @@ fn cause_of(trail: Trail, id: BidId, won_under: Side) -> Cause {
   :follows(trail.position_of(rival) else panic("only one bid can win a player"))
 }
 
-// Returns the latest win that took money under `short`, from the origin that had cost the manager
-// most there. The other side could pay, so that origin had cost more than nothing.
-fn cause_of_short_budget(trail: Trail, id: BidId, short: Side) -> Size {
-  var costs = Map<Origin, Int>(), wins = List<Size>()
-  for position, difference in trail.found[..trail.count_before(id)] {
-    bid = trail.bid(difference.id)
-    if bid.manager != trail.bid(id).manager or trail.price(bid) == 0 { continue }
-    if not trail.was_awarded_before(difference.id, difference.won_under, id) { continue }
-
-    is_spent = difference.won_under == short
-    costs.get_or_insert(difference.origin, 0) += if is_spent {
-      trail.price(bid)
-    } else {
-      -trail.price(bid)
-    }
-
-    if is_spent { wins.push(position) }
-  }
-
-  wins.max_by(
-    position => (costs[trail.found[position].origin], time_of_win(trail, trail.found[position]))
-  ) else panic("budgets differ only by what changed bids have cost")
-}
-
-// A second look can make a win later than the ones that are listed after it.
-fn time_of_win(trail: Trail, difference: Difference) -> (Int, Int) {
-  id = difference.id
-  awards = trail.weeks[id.week].night(difference.won_under).awards()
-  (id.week, awards.find(id.index) else panic("a difference won under one side"))
-}
-
 // The manager's wins between this bid's turn and its award, under the new processing.
 fn wins_while_waiting(trail: Trail, id: BidId) -> List<Size> {
   wins = trail.weeks[id.week].shadow.awards_to(trail.bid(id).manager)
@@ -297,59 +267,4 @@ fn holdup_behind(trail: Trail, position: Size) -> Size? {
 
   holdup = cause_of_refusal(trail, BidId { ..difference.id, index: last }, :shadow)
   if difference.cause == :follows(holdup) { holdup } else { none }
-}
-
-// Returns the latest difference that helped to get this bid refused on one side only.
-fn cause_of_refusal(trail: Trail, id: BidId, side: Side) -> Size {
-  culprit = trail.found[..trail.count_before(id)].find_last_where(difference => {
-    helps_refuse(trail, difference.id, difference.won_under, id, side)
-      and trail.was_awarded_before(difference.id, difference.won_under, id)
-  })
-
-  // A bid that won under both can be to blame too, if it was still waiting for its second look.
-  // Then the cause is whatever held it up.
-  week = trail.weeks[id.week]
-  delayed = week.legacy.awards().map(index => BidId { week: id.week, index }).last_where(award => {
-    trail.bid(award).manager == trail.bid(id).manager
-      and week.shadow.won_on_second_look(award.index)
-      and trail.turn(award) < trail.turn(id)
-      and helps_refuse(trail, award, :legacy, id, side)
-      and not trail.was_awarded_before(award, :shadow, id)
-  })
-
-  if delayed is some(award)
-      and not (culprit is some(later) and later >= trail.count_before(award)) {
-    return cause_of_refusal(trail, award, :shadow)
-  }
-
-  culprit else panic("the two processings refuse a bid alike until its team or its player differs")
-}
-
-// Whether an award that's made under just one processing helps to get a bid refused under `side`.
-fn helps_refuse(trail: Trail, award: BidId, made_under: Side, id: BidId, side: Side) -> Bool {
-  refusal = trail.refusal(id, side)
-  push = push_toward(trail, refusal, trail.bid(id), trail.bid(award))
-  if made_under == side { push > 0 } else { push < 0 }
-}
-
-// How much awarding `awarded` does to bring about this refusal of `bid`. It's negative if the award
-// helps to avoid it.
-fn push_toward(trail: Trail, refusal: Refusal, bid: Bid, awarded: Bid) -> Int {
-  if refusal is not :owned(_) and awarded.manager != bid.manager { return 0 }
-
-  match refusal {
-    :owned(_) => net_gain(awarded, player => player == bid.player)
-    :drop_missing => -net_gain(awarded, player => bid.drop == player)
-    :roster(:full) => net_gain(awarded, _ => true)
-    :roster(:too_many(position)) => net_gain(awarded, player => trail.positions[player] == position)
-    :roster(:too_few(position)) => -net_gain(awarded, player => trail.positions[player] == position)
-    :over_budget(_) => panic("a short budget is traced by what each origin cost")
-    :taken(_) => panic("a bid whose player was taken is traced through its rival")
-  }
-}
-
-// How many more of the players that count a winning bid leaves on the roster.
-fn net_gain(bid: Bid, counts: fn(Str) -> Bool) -> Int {
-  added = if counts(bid.player) { 1 } else { 0 }
-  if bid.drop is some(dropped) and counts(dropped) { added - 1 } else { added }
 }
