@@ -1,8 +1,8 @@
 // Finds the bids that ended differently, and traces each to the change of rule that it began with.
-import ./causes/refusal { cause_of_refusal, push_toward }
+import ./causes/refusal { cause_of_refusal }
+import ./causes/second_look { cause_of_late_win, waiting_lifts_refusal }
 import ./causes/short_budget { cause_of_short_budget }
 import ./causes/trail { Trail }
-import ./commissioner { Refusal }
 import ./replay { Side, Week }
 import ./round { Round }
 import ./season { Season }
@@ -128,8 +128,8 @@ fn cause_of(trail: Trail, id: BidId, won_under: Side) -> Cause {
   }
 
   :taken(index) = refusal else {
-    if won_under is :shadow and waiting_lifts(trail, refusal, id) {
-      return cause_of_late_win(trail, refusal, id)
+    if won_under is :shadow and waiting_lifts_refusal(trail, id) {
+      return cause_of_late_win(trail, id)
     }
 
     return :follows(cause_of_refusal(trail, id, lost_under))
@@ -147,67 +147,6 @@ fn cause_of(trail: Trail, id: BidId, won_under: Side) -> Cause {
 
   // The rival was ahead under both processings, and something else stopped it under one of them.
   :follows(trail.position_of(rival) else panic("only one bid can win a player"))
-}
-
-// The manager's wins between this bid's turn and its award, under the new processing.
-fn wins_while_waiting(trail: Trail, id: BidId) -> List<Size> {
-  wins = trail.weeks[id.week].shadow.awards_to(trail.bid(id).manager)
-  end = wins.find(id.index) else panic("it won under the new processing")
-  start = wins.find_where(index => trail.turn(BidId { ..id, index }) >= trail.turn(id))
-    else panic("the bid itself is among them")
-  copy wins[start..end]
-}
-
-// Whether those wins would lift the old module's refusal. If not, a second look would have made no
-// difference there.
-fn waiting_lifts(trail: Trail, refusal: Refusal, id: BidId) -> Bool {
-  bids = trail.weeks[id.week].shadow.bids
-  wins_while_waiting(trail, id)
-      .sum(index => push_toward(trail, refusal, trail.bid(id), bids[index]))
-    < 0
-}
-
-// The wait would lift the old module's refusal. But going back could help only if the old league
-// could still make such a win when it refused this bid, and then pay for both.
-fn cause_of_late_win(trail: Trail, refusal: Refusal, id: BidId) -> Cause {
-  legacy = trail.weeks[id.week].legacy
-  waited = wins_while_waiting(trail, id)
-
-  // A win of the old league's own would do as well as one that the bid waited for.
-  wins = waited + legacy.awards()
-  lifting = wins.filter(index => push_toward(trail, refusal, trail.bid(id), legacy.bids[index]) < 0)
-  open = lifting.filter(index => was_free_in_old(trail, legacy.bids[index].player, id))
-  spare = budget_in_old(trail, id) - trail.price(trail.bid(id))
-  if open.any(index => trail.price(legacy.bids[index]) <= spare) { return :rule(:second_look(id)) }
-  if open.any(index => waited.has(index)) {
-    return :follows(cause_of_short_budget(trail, id, :legacy))
-  }
-
-  // Each win that it waited for was missed there, or was made already and had been used up.
-  missed =
-    lifting.filter(index => not legacy.has_won(index)).map(index => legacy.bids[index].player)
-  last_move = trail.found.find_last_where(difference => {
-    moved = trail.bid(difference.id)
-    missed.any(player => moved.player == player or moved.drop == player)
-  })
-
-  :follows(last_move else cause_of_refusal(trail, id, :legacy))
-}
-
-// Whether a player could still be won when this bid's turn came under the old module.
-fn was_free_in_old(trail: Trail, player: Str, id: BidId) -> Bool {
-  night = trail.weeks[id.week].legacy
-  index = night.winners.get(player) else return not night.opening.owners.has(player)
-  trail.turn(BidId { ..id, index }) > trail.turn(id)
-}
-
-// What this bid's manager had left when its turn came under the old module.
-fn budget_in_old(trail: Trail, id: BidId) -> Int {
-  night = trail.weeks[id.week].legacy
-  manager = trail.bid(id).manager
-  paid =
-    night.awards_to(manager).filter(index => trail.turn(BidId { ..id, index }) < trail.turn(id))
-  night.opening.budget(manager) - paid.sum(index => trail.price(night.bids[index]))
 }
 
 // Two equal bids were taken in opposite orders. If the night began with their managers in the same
