@@ -1,7 +1,7 @@
 // What settles which of two managers is ahead. A night goes down through the amounts, and at each
 // it matters only how many bids each of them wins, and not which.
-import ./league { Bid, Dollars, rotate }
-import ./night { Night }
+import ../league { Bid, Dollars, rotate }
+import ../night { Night }
 
 // Two managers' wins while one league's night was at one amount. A higher bid that waited for one
 // of them isn't counted, since it's awarded straight afterwards and moves nobody.
