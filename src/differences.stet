@@ -1,8 +1,6 @@
-// Finds the bids that ended differently, and traces each to the change of rule that it began with.
-import ./causes/priority_order { cause_of_tie }
-import ./causes/refusal { cause_of_refusal }
-import ./causes/second_look { cause_of_late_win, waiting_lifts_refusal }
-import ./causes/short_budget { cause_of_short_budget }
+// The proved list of the bids that ended differently. Each has a cause, which the rules in causes/
+// pick, and which is only tested.
+import ./causes/cause { cause_of }
 import ./causes/trail { Trail }
 import ./replay { Side, Week }
 import ./season { Season }
@@ -117,34 +115,4 @@ fn add(edit trail: Trail, id: BidId) {
   }
 
   trail.found.push(Difference { id, won_under, cause, origin })
-}
-
-fn cause_of(trail: Trail, id: BidId, won_under: Side) -> Cause {
-  week = trail.weeks[id.week]
-  lost_under = won_under.other()
-  refusal = trail.refusal(id, lost_under)
-  if refusal is :over_budget(_) {
-    return :follows(cause_of_short_budget(trail, id, lost_under))
-  }
-
-  :taken(index) = refusal else {
-    if won_under is :shadow and waiting_lifts_refusal(trail, id) {
-      return cause_of_late_win(trail, id)
-    }
-
-    return :follows(cause_of_refusal(trail, id, lost_under))
-  }
-
-  rival = BidId { week: id.week, index }
-
-  // Each took the player before the other's turn, so they're equal bids that changed places.
-  if week.night(won_under).refusals.get(rival.index) == :taken(id.index) {
-    return cause_of_tie(trail, match won_under {
-      :legacy => Tie { legacy_first: id, shadow_first: rival }
-      :shadow => Tie { legacy_first: rival, shadow_first: id }
-    })
-  }
-
-  // The rival was ahead under both processings, and something else stopped it under one of them.
-  :follows(trail.position_of(rival) else panic("only one bid can win a player"))
 }
