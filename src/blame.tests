@@ -62,10 +62,10 @@ fn check_priority(compared: Comparison) {
         blamed = [found[earlier]] + found.filter(other => other.cause == :follows(earlier))
         expect blamed.any(other => claim_changed_order(model, other.id, pair, id.week))
       }
-      :rule(:tie_break(tie)) if tie.shadow_first.week < id.week => {
-        tied = [tie.legacy_first, tie.shadow_first].map(one => model.bid(one).manager)
+      :rule(:tie_break(swap)) if swap.shadow_first.week < id.week => {
+        tied = [swap.legacy_first, swap.shadow_first].map(one => model.bid(one).manager)
         expect tied.sorted() == pair.sorted()
-        expect tie_changed_order(model, round_of(model, tie.shadow_first), pair, id.week)
+        expect tie_changed_order(model, round_of(model, swap.shadow_first), pair, id.week)
       }
       else => {}
     }

@@ -2,7 +2,7 @@
 // held at each turn.
 import ./commissioner { Refusal }
 import ./comparison { Comparison }
-import ./differences { BidId, Difference, Tie }
+import ./differences { BidId, Difference, Swap }
 import ./helpers {
   bid, drawn_seasons, positions, second_look_seasons, spending_seasons, teams, tie_for_ames,
   tying_comparisons,
@@ -48,8 +48,8 @@ test "every difference in a turned league goes back to its tie" (seed: u64) {
       compared = Comparison.of_tie(season, tie)
       check_causes(compared)
       for difference in compared.differences {
-        expect difference.origin is :tie_break(pair)
-          and [pair.legacy_first, pair.shadow_first].all(
+        expect difference.origin is :tie_break(swap)
+          and [swap.legacy_first, swap.shadow_first].all(
             id => id.week == tie.week and compared.bid(id).amount == tie.amount
           )
       }
@@ -72,7 +72,7 @@ fn check_causes(compared: Comparison) {
 
     match expected_cause(model, found, id, won_under) {
       :second_look => expect cause == :rule(:second_look(id))
-      :tie_break(tie) => expect cause == :rule(:tie_break(tie))
+      :tie_break(swap) => expect cause == :rule(:tie_break(swap))
       :award(award) => expect cause is :follows(earlier) and found[earlier].id == award
       :order(award) => {
         holdup = holdup_of_last_win(model, award)
@@ -87,7 +87,7 @@ fn check_causes(compared: Comparison) {
   }
 }
 
-type Expected = second_look | tie_break(Tie) | award(BidId) | order(BidId)
+type Expected = second_look | tie_break(Swap) | award(BidId) | order(BidId)
 
 // It takes the origins of earlier differences from `found`, where they've been checked.
 fn expected_cause(model: Model, found: [Difference], id: BidId, won_under: Side) -> Expected {
@@ -238,7 +238,7 @@ fn cause_of_swap(model: Model, legacy_first: BidId, shadow_first: BidId) -> Expe
     place_in(opening, one.manager) < place_in(opening, other.manager)
   })
 
-  if orders == [true, true] { return :tie_break(Tie { legacy_first, shadow_first }) }
+  if orders == [true, true] { return :tie_break(Swap { legacy_first, shadow_first }) }
 
   expect orders == [true, false]
   cause_of_order(model, [one.manager, other.manager], week)

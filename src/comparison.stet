@@ -126,9 +126,9 @@ pub fn Comparison.headline(self, difference: Difference) -> Text {
 
 pub fn Comparison.origin_title(self, origin: Origin) -> Text {
   match origin {
-    :tie_break(tie) => {
-      (ahead, behind) = (@bid(tie.legacy_first), @bid(tie.shadow_first))
-      "the week {tie.legacy_first.week + 1} tie between {ahead.manager} and {behind.manager}"
+    :tie_break(swap) => {
+      (ahead, behind) = (@bid(swap.legacy_first), @bid(swap.shadow_first))
+      "the week {swap.legacy_first.week + 1} tie between {ahead.manager} and {behind.manager}"
     }
     :second_look(id) => "the week {id.week + 1} second look at {@bid(id).manager}'s claim"
   }
@@ -137,9 +137,9 @@ pub fn Comparison.origin_title(self, origin: Origin) -> Text {
 // Says how the change of rule came into play.
 pub fn Comparison.origin_story(self, origin: Origin) -> Text {
   match origin {
-    :tie_break(tie) => {
-      (ahead, behind) = (@bid(tie.legacy_first), @bid(tie.shadow_first))
-      earlier = @previous_win(ahead.manager, tie.shadow_first)
+    :tie_break(swap) => {
+      (ahead, behind) = (@bid(swap.legacy_first), @bid(swap.shadow_first))
+      earlier = @previous_win(ahead.manager, swap.shadow_first)
       offers = if ahead.player == behind.player {
         "{ahead.manager} and {behind.manager} both bid ${ahead.amount} for {ahead.player}."
       } else {
@@ -147,7 +147,7 @@ pub fn Comparison.origin_story(self, origin: Origin) -> Text {
           + "for {behind.player}, so the tie decided who ended further back in the priority order."
       }
 
-      "In week {tie.legacy_first.week + 1}, {offers} {ahead.manager} began the night ahead, "
+      "In week {swap.legacy_first.week + 1}, {offers} {ahead.manager} began the night ahead, "
         + "which is all that the old module looks at. But {ahead.manager} had since won "
         + "{earlier.player} and gone to the back, so the new processing put {behind.manager} first."
     }

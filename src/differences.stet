@@ -9,12 +9,13 @@ import ./tie { TieId }
 // One of a season's bids. Both numbers count from 0.
 pub data BidId { week: Size, index: Size }
 
-// Two equal bids, which were taken in opposite orders because the manager of `legacy_first` had
-// already won that night. They need not be for the same player.
-pub data Tie { legacy_first: BidId, shadow_first: BidId }
+// Two bids of one tie, which the two leagues took in opposite orders. They need not be for the same
+// player.
+pub data Swap { legacy_first: BidId, shadow_first: BidId }
 
-// Where a run of differences begins.
-pub type Origin = tie_break(Tie) | second_look(BidId)
+// Where a run of differences begins. The tie-break swaps two bids if the manager of `legacy_first`
+// has already won that night.
+pub type Origin = tie_break(Swap) | second_look(BidId)
 
 // A number here is an earlier difference's position in the list.
 pub type Cause =

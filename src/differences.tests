@@ -26,7 +26,7 @@ test "a bid that loses under both isn't a difference" {
 }
 
 test "both sides of a tie begin with the tie-break" {
-  origin = Origin.tie_break(Tie { legacy_first: id(0, 1), shadow_first: id(0, 2) })
+  origin = Origin.tie_break(Swap { legacy_first: id(0, 1), shadow_first: id(0, 2) })
   expect trace([tied_week()]) == [
     Difference { id: id(0, 1), won_under: :legacy, cause: :rule(origin), origin },
     Difference { id: id(0, 2), won_under: :shadow, cause: :rule(origin), origin },
@@ -100,7 +100,7 @@ test "a tie for different players changes no result, but can settle a later one"
     [bid("Ada", 1, "K Eng", "K 1 of Ada"), bid("Ben", 1, "K Eng", "K 1 of Ben")],
   ])
 
-  cause = Cause.rule(:tie_break(Tie { legacy_first: id(0, 1), shadow_first: id(0, 2) }))
+  cause = Cause.rule(:tie_break(Swap { legacy_first: id(0, 1), shadow_first: id(0, 2) }))
   expect found.map(difference => (difference.id, difference.cause))
     == [(id(1, 0), cause), (id(1, 1), cause)]
 }
@@ -242,12 +242,12 @@ fn cause_of_next_tie(bids: [Bid]) -> Cause {
 test "a claim that a fallback replaced changes the order only if their amounts differ" {
   cy = bid("Cy", 5, "QB Fox")
   first_choice = bid("Ada", 5, "RB Bell", "RB Ames")
-  tie = Tie { legacy_first: id(1, 1), shadow_first: id(1, 3) }
-  expect cause_of_next_tie([cy, first_choice, bid("Ada", 5, "RB Bell")]) == :rule(:tie_break(tie))
+  swap = Swap { legacy_first: id(1, 1), shadow_first: id(1, 3) }
+  expect cause_of_next_tie([cy, first_choice, bid("Ada", 5, "RB Bell")]) == :rule(:tie_break(swap))
 
   // Here it's the old league that needs the fallback.
   expect cause_of_next_tie([cy, bid("Ada", 5, "RB Bell"), first_choice])
-    == :rule(:tie_break(Tie { ..tie, shadow_first: id(1, 2) }))
+    == :rule(:tie_break(Swap { ..swap, shadow_first: id(1, 2) }))
   expect cause_of_next_tie([cy, bid("Ada", 6, "RB Bell"), first_choice]) == :follows_in_priority(3)
 }
 
@@ -296,23 +296,23 @@ fn check_random_season(seed: i128) {
     match difference.cause {
       :follows(earlier) | :follows_in_priority(earlier) => expect earlier < position
       :rule(:second_look(late)) => expect late == difference.id and difference.won_under == :shadow
-      :rule(:tie_break(tie)) => check_tie(weeks[tie.legacy_first.week], tie)
+      :rule(:tie_break(swap)) => check_swap(weeks[swap.legacy_first.week], swap)
     }
   }
 }
 
 // The bids are equal, and the manager who was ahead under both had since won in the new league.
-fn check_tie(week: Week, tie: Tie) {
+fn check_swap(week: Week, swap: Swap) {
   bids = week.legacy.bids
-  (ahead, behind) = (bids[tie.legacy_first.index], bids[tie.shadow_first.index])
-  expect tie.legacy_first.week == tie.shadow_first.week and ahead.amount == behind.amount
+  (ahead, behind) = (bids[swap.legacy_first.index], bids[swap.shadow_first.index])
+  expect swap.legacy_first.week == swap.shadow_first.week and ahead.amount == behind.amount
   for side in Side.all {
     opening = week.night(side).opening
     expect opening.place(ahead.manager) < opening.place(behind.manager)
   }
 
   awards = week.shadow.awards()
-  position = awards.find(tie.shadow_first.index) else panic("it didn't win")
+  position = awards.find(swap.shadow_first.index) else panic("it didn't win")
   expect awards[..position].any(index => bids[index].manager == ahead.manager)
 }
 

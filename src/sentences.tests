@@ -151,15 +151,15 @@ fn true_headline(model: Model, id: BidId) -> Text {
 
 fn true_title(model: Model, origin: Origin) -> Text {
   match origin {
-    :tie_break(tie) => "the week {tie.shadow_first.week + 1} tie between "
-      + "{model.bid(tie.legacy_first).manager} and {model.bid(tie.shadow_first).manager}"
+    :tie_break(swap) => "the week {swap.shadow_first.week + 1} tie between "
+      + "{model.bid(swap.legacy_first).manager} and {model.bid(swap.shadow_first).manager}"
     :second_look(id) => "the week {id.week + 1} second look at {model.bid(id).manager}'s claim"
   }
 }
 
 fn true_story(model: Model, origin: Origin) -> Text {
   match origin {
-    :tie_break(tie) => true_tie_story(model, tie.legacy_first, tie.shadow_first)
+    :tie_break(swap) => true_tie_story(model, swap.legacy_first, swap.shadow_first)
     :second_look(id) => {
       bid = model.bid(id)
       expect Side.all.all(side => model.first_turn(side, id).refusal is not none)

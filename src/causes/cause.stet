@@ -1,8 +1,8 @@
 // Picks the rule that explains a difference, by why its bid was refused in the league where it
 // lost. Each rule has a file in this folder. differences.tests has examples of them all.
-import /src/differences { BidId, Cause, Tie }
+import /src/differences { BidId, Cause, Swap }
 import /src/replay { Side }
-import ./priority_order { cause_of_tie }
+import ./priority_order { cause_of_swap }
 import ./refusal { cause_of_refusal }
 import ./second_look { cause_of_late_win, waiting_lifts_refusal }
 import ./short_budget { cause_of_short_budget }
@@ -27,9 +27,9 @@ pub fn cause_of(trail: Trail, id: BidId, won_under: Side) -> Cause {
 fn cause_of_loss_to(trail: Trail, rival: BidId, id: BidId, won_under: Side) -> Cause {
   // Each took the player before the other's turn, so they're equal bids that changed places.
   if trail.weeks[id.week].night(won_under).refusals.get(rival.index) == :taken(id.index) {
-    return cause_of_tie(trail, match won_under {
-      :legacy => Tie { legacy_first: id, shadow_first: rival }
-      :shadow => Tie { legacy_first: rival, shadow_first: id }
+    return cause_of_swap(trail, match won_under {
+      :legacy => Swap { legacy_first: id, shadow_first: rival }
+      :shadow => Swap { legacy_first: rival, shadow_first: id }
     })
   }
 

@@ -1,6 +1,6 @@
 // Why two equal bids changed places: the new tie-break, or an earlier change to the priority order.
 // NOTES.md gives the rule.
-import /src/differences { BidId, Cause, Tie }
+import /src/differences { BidId, Cause, Swap }
 import /src/replay { Side }
 import /src/tie { TieId }
 import ./refusal { cause_of_refusal }
@@ -9,12 +9,12 @@ import ./trail { Trail }
 
 // Two equal bids were taken in opposite orders. If the night began with their managers in the same
 // order under both processings, the tie-break did that. Otherwise the cause lies further back.
-pub fn cause_of_tie(trail: Trail, tie: Tie) -> Cause {
-  pair = [trail.bid(tie.legacy_first).manager, trail.bid(tie.shadow_first).manager]
-  opening = trail.weeks[tie.legacy_first.week].shadow.opening
-  if opening.place(pair[0]) < opening.place(pair[1]) { return :rule(:tie_break(tie)) }
+pub fn cause_of_swap(trail: Trail, swap: Swap) -> Cause {
+  pair = [trail.bid(swap.legacy_first).manager, trail.bid(swap.shadow_first).manager]
+  opening = trail.weeks[swap.legacy_first.week].shadow.opening
+  if opening.place(pair[0]) < opening.place(pair[1]) { return :rule(:tie_break(swap)) }
 
-  for week in reverse 0..tie.legacy_first.week {
+  for week in reverse 0..swap.legacy_first.week {
     if cause_of_order(trail, pair, week) is some(cause) { return cause }
   }
 
@@ -46,7 +46,7 @@ fn cause_of_order(trail: Trail, pair: [Text], week: Size) -> Cause? {
     if shadow.opening != legacy.opening { return none }
 
     (later, earlier) = shadow.swapped_wins(legacy)
-    return :rule(:tie_break(Tie {
+    return :rule(:tie_break(Swap {
       legacy_first: BidId { week, index: later },
       shadow_first: BidId { week, index: earlier },
     }))
