@@ -16,7 +16,7 @@ pub fn account(comparison: Comparison, manager: Str) -> Text {
   }
 
   entries = comparison.differences_of(manager).map(position => entry(comparison, position))
-  scope = if comparison.turned_tie is some(tie) { ", with only tie {tie} turned" } else { "" }
+  scope = if comparison.rules is :turned(tie) { ", with only tie {tie} turned" } else { "" }
   title = heading("Account for {manager}{scope}")
   if entries.is_empty() { return title + "Every claim of yours ended the same way.\n" }
 
@@ -88,10 +88,9 @@ fn how_taken(comparison: Comparison, id: BidId, side: Side, winner: Size) -> Tex
   }
 
   night = comparison.weeks[id.week].night(side)
-  (moment, order) = if comparison.has_live_order(id, side) {
-    ("at that moment", night.priority_before(winner))
-  } else {
-    ("when the night began", copy night.opening.priority)
+  (moment, order) = match comparison.order_used(id, side) {
+    :at_that_moment => ("at that moment", night.priority_before(winner))
+    :when_night_began => ("when the night began", copy night.opening.priority)
   }
 
   "{winning.manager} bid the same, and {moment} was number {number_in(order, winning.manager)} in "

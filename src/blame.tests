@@ -4,9 +4,8 @@ import ./account { account }
 import ./comparison { Comparison }
 import ./differences { BidId }
 import ./helpers { second_look_seasons, spending_seasons, tying_comparisons }
-import ./model { Model, ModelRound, order_in, owner_in, team_in }
+import ./model { Model, ModelRound, RoundId, order_in, owner_in, team_in }
 import ./replay { Side }
-import ./tie { TieId }
 
 test "a short budget is blamed only on an origin that had cost the manager money" (seed: u64) {
   set_time_limit(120s)
@@ -50,7 +49,7 @@ test "a changed priority order is blamed only on what changed who was ahead" (se
 }
 
 fn check_priority(compared: Comparison) {
-  model = Model.of(compared.season, compared.turned_tie)
+  model = Model.of(compared.season, compared.rules)
   found = compared.differences
   for difference in found {
     id = difference.id
@@ -72,8 +71,8 @@ fn check_priority(compared: Comparison) {
   }
 }
 
-fn round_of(model: Model, id: BidId) -> TieId {
-  TieId { week: id.week, amount: model.bid(id).amount }
+fn round_of(model: Model, id: BidId) -> RoundId {
+  RoundId { week: id.week, amount: model.bid(id).amount }
 }
 
 fn claim_changed_order(model: Model, id: BidId, pair: [Text], until: Size) -> Bool {
@@ -82,15 +81,15 @@ fn claim_changed_order(model: Model, id: BidId, pair: [Text], until: Size) -> Bo
 }
 
 // The same wins would have left the other order, had the tie gone by the night's opening one.
-fn tie_changed_order(model: Model, at: TieId, pair: [Text], until: Size) -> Bool {
+fn tie_changed_order(model: Model, at: RoundId, pair: [Text], until: Size) -> Bool {
   round = model.round(:shadow, at, pair)
   stays_swapped(model, at, pair, until)
     and model.play(round, round.wins) == round.after
-    and model.play(ModelRound { ..round, is_live: false }, round.wins) != round.after
+    and model.play(ModelRound { ..round, order_used: :when_night_began }, round.wins) != round.after
 }
 
 // The leagues have the two in opposite orders after this round, and keep them so until that week.
-fn stays_swapped(model: Model, at: TieId, pair: [Text], until: Size) -> Bool {
+fn stays_swapped(model: Model, at: RoundId, pair: [Text], until: Size) -> Bool {
   orders = Side.all.map(side => model.round(side, at, pair).after)
   at.week < until and orders[0] != orders[1] and every week in at.week + 1..=until {
     Side.all.map(side => order_in(model.night(side, week).opening, pair)) == orders

@@ -8,10 +8,9 @@ import ./helpers {
   tying_comparisons,
 }
 import ./league { Bid, Team }
-import ./model { Model, Turn, model_ties, owner_in, place_in, team_in }
+import ./model { Model, RoundId, Turn, model_ties, owner_in, place_in, team_in }
 import ./replay { Side }
 import ./season { Season }
-import ./tie { TieId }
 
 test "each difference is put down to what really brought it about" (seed: u64) {
   for season in drawn_seasons(seed) { check_causes(Comparison.of(season)) }
@@ -58,7 +57,7 @@ test "every difference in a turned league goes back to its tie" (seed: u64) {
 }
 
 fn check_causes(compared: Comparison) {
-  model = Model.of(compared.season, compared.turned_tie)
+  model = Model.of(compared.season, compared.rules)
   found = compared.differences
   expect found.map(difference => difference.id) == model.changed()
 
@@ -248,7 +247,7 @@ fn cause_of_swap(model: Model, legacy_first: BidId, shadow_first: BidId) -> Expe
 fn cause_of_order(model: Model, pair: [Text], before_week: Size) -> Expected {
   for week in reverse 0..before_week {
     for amount in model.season.weeks[week].map(bid => bid.amount).sorted() {
-      at = TieId { week, amount }
+      at = RoundId { week, amount }
       deciding = Side.all.filter_map(side => deciding_win(model, side, at, pair))
       if model.changed().last_where(id => deciding.has(id)) is some(award) { return :order(award) }
 
@@ -271,7 +270,7 @@ fn has_two_winners(model: Model, wins: [BidId]) -> Bool {
 }
 
 // A round's last win, if no fallback took the place of its manager's, and they mattered.
-fn deciding_win(model: Model, side: Side, at: TieId, pair: [Text]) -> BidId? {
+fn deciding_win(model: Model, side: Side, at: RoundId, pair: [Text]) -> BidId? {
   wins = model.round(side, at, pair).wins
   last = try wins.last()
   manager = model.bid(last).manager

@@ -4,18 +4,19 @@ import ./league { Bid, League }
 import ./replay { Side, Week, is_replay, legacy_nights }
 import ./roster_check { RosterRule }
 import ./season { Season }
+import ./shadow_rules { OrderUsed, ShadowRules }
 import ./tie { TieId }
 import ./turned { agree_until, replay_turned }
 
 pub type Comparison {
   pub readonly season: Season,
-  pub readonly turned_tie: TieId?,  // If there's one, its league stands in for the new processing.
+  pub readonly rules: ShadowRules,
   pub readonly weeks: List<Week>,
   pub readonly differences: List<Difference>,
 }
   claim is_replay(@season, @weeks)
   claim are_differences(@differences, @weeks)
-  claim if @turned_tie is some(tie) { agree_until(tie, @weeks) }
+  claim if @rules is :turned(tie) { agree_until(tie, @weeks) }
 
 pub fn Comparison.of(take season: Season) -> Comparison {
   claim if succeeds { identical(result.season, old season) }
@@ -29,12 +30,12 @@ pub fn Comparison.of(take season: Season) -> Comparison {
 
   weeks = replay.replay(season)
   found = differences.find(season, weeks)
-  Comparison { season, turned_tie: none, weeks, differences: found }
+  Comparison { season, rules: :new_processing, weeks, differences: found }
 }
 
 pub fn Comparison.of_tie(take season: Season, tie: TieId) -> Comparison {
   claim if succeeds {
-    identical(result.season, old season) and result.turned_tie == tie
+    identical(result.season, old season) and result.rules == :turned(tie)
   }
 
   claim if succeeds {
@@ -49,16 +50,18 @@ pub fn Comparison.of_tie(take season: Season, tie: TieId) -> Comparison {
   }
 
   weeks = replay_turned(season, legacy_nights(season), tie)
-  found = differences.find(season, weeks, tie)
-  Comparison { season, turned_tie: tie, weeks, differences: found }
+  found = differences.find(season, weeks, :turned(tie))
+  Comparison { season, rules: :turned(tie), weeks, differences: found }
 }
 
 pub fn Comparison.bid(self, id: BidId) -> read Bid { @season.weeks[id.week][id.index] }
 
-// Whether this bid and its equals went by the priority order of the moment, and not the night's
-// opening one.
-pub fn Comparison.has_live_order(self, id: BidId, side: Side) -> Bool {
-  side is :shadow and TieId { week: id.week, amount: @bid(id).amount }.is_live(@turned_tie)
+// The priority order that this bid and its equals went by.
+pub fn Comparison.order_used(self, id: BidId, side: Side) -> OrderUsed {
+  match side {
+    :legacy => :when_night_began
+    :shadow => @rules.order_used(id.week, @bid(id).amount)
+  }
 }
 
 // The positions of one manager's differences.

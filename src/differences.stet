@@ -4,7 +4,7 @@ import ./causes/cause { cause_of }
 import ./causes/trail { Trail }
 import ./replay { Side, Week }
 import ./season { Season }
-import ./tie { TieId }
+import ./shadow_rules { ShadowRules }
 
 // One of a season's bids. Both numbers count from 0.
 pub data BidId { week: Size, index: Size }
@@ -52,10 +52,14 @@ spec fn lists_week(found: [Difference], number: Int, week: Week) -> Bool {
 
 // Returns the differences week by week, in the old module's order. A cause is always earlier in
 // that order than its effect, so the trail can't go round in a circle.
-pub fn find(season: Season, weeks: [Week], turned_tie: TieId? = none) -> List<Difference> {
+pub fn find(
+  season: Season,
+  weeks: [Week],
+  rules: ShadowRules = :new_processing,
+) -> List<Difference> {
   claim are_differences(result, weeks)
 
-  var trail = Trail { positions: season.players, fee: season.fee, turned_tie, weeks, found: [] }
+  var trail = Trail { positions: season.players, fee: season.fee, rules, weeks, found: [] }
   for week in 0..weeks.size { add_week(edit trail, week) }
 
   trail.found

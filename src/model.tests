@@ -5,6 +5,7 @@ import ./differences { BidId }
 import ./league { Bid, Team }
 import ./replay { Side }
 import ./season { Season }
+import ./shadow_rules { OrderUsed, ShadowRules }
 import ./tie { TieId }
 
 // One look at a bid, which won if it has no refusal. Teams are always in priority order.
@@ -50,17 +51,20 @@ pub fn model_fault(roster: [Position]) -> RosterFault? {
   none
 }
 
-// If a tie is turned, `shadow` is the turned league.
 pub data Model {
   season: Season,
-  turned: TieId?,
+  rules: ShadowRules,
   legacy: List<ModelNight>,
   shadow: List<ModelNight>,
 }
 
-pub fn Model.of(take season: Season, turned: TieId? = none) -> Model {
-  shadow = model_season(season, if turned is none { :shadow } else { :legacy }, turned)
-  Model { legacy: model_season(season, :legacy), shadow, turned, season }
+pub fn Model.of(take season: Season, rules: ShadowRules = :new_processing) -> Model {
+  shadow = match rules {
+    :new_processing => model_season(season, :shadow)
+    :turned(tie) => model_season(season, :legacy, tie)
+  }
+
+  Model { legacy: model_season(season, :legacy), shadow, rules, season }
 }
 
 pub fn model_ties(season: Season) -> List<TieId> {
@@ -114,16 +118,19 @@ pub fn Model.ids(self) -> List<BidId> {
 // The bids that won under just one processing, in that order too.
 pub fn Model.changed(self) -> List<BidId> { @ids().filter(id => @winners(id).size == 1) }
 
+// A week's bids at one amount, whether or not they're a tie.
+pub data RoundId { week: Size, amount: Int }
+
 // What two managers won while one league's night was at one amount. Each order has just those two.
 pub data ModelRound {
   opening: List<Text>,
   before: List<Text>,
   after: List<Text>,
-  is_live: Bool,
+  order_used: OrderUsed,
   wins: List<BidId>,
 }
 
-pub fn Model.round(self, side: Side, at: TieId, pair: [Text]) -> ModelRound {
+pub fn Model.round(self, side: Side, at: RoundId, pair: [Text]) -> ModelRound {
   night = @night(side, at.week)
   bids = @season.weeks[at.week]
   start = night.turns.find_where(turn => bids[turn.index].amount <= at.amount) else night.turns.size
@@ -134,11 +141,17 @@ pub fn Model.round(self, side: Side, at: TieId, pair: [Text]) -> ModelRound {
       and pair.has(bids[turn.index].manager)
   })
 
+  order_used: OrderUsed = match (side, @rules) {
+    (:shadow, :new_processing) => :at_that_moment
+    (:shadow, :turned(tie)) if (tie.week, tie.amount) == (at.week, at.amount) => :at_that_moment
+    else => :when_night_began
+  }
+
   ModelRound {
     opening: order_in(night.opening, pair),
     before: order_in(night.turns.get(start)?.before else night.closing, pair),
     after: order_in(night.turns.get(end)?.before else night.closing, pair),
-    is_live: side is :shadow and (@turned is none or @turned == at),
+    order_used,
     wins: wins.map(turn => BidId { week: at.week, index: turn.index }),
   }
 }
@@ -151,7 +164,7 @@ pub fn order_in(teams: [Team], pair: [Text]) -> List<Text> {
 pub fn Model.play(self, round: ModelRound, wins: [BidId]) -> List<Text> {
   var order = copy round.before, left = wins.map(win => copy @bid(win).manager)
   loop {
-    turns = if round.is_live { copy order } else { copy round.opening }
+    turns = if round.order_used is :at_that_moment { copy order } else { copy round.opening }
     winner = turns.first_where(manager => left.has(manager)) else return order
     left.remove(left.find(winner) else panic("it was just found"))
     order = order.filter(other => other != winner) + [winner]
@@ -160,7 +173,7 @@ pub fn Model.play(self, round: ModelRound, wins: [BidId]) -> List<Text> {
 
 // Whether either league would have left the two in the other order, if just this manager had won
 // there what they won in the other league.
-pub fn Model.wins_matter(self, manager: Str, at: TieId, pair: [Text]) -> Bool {
+pub fn Model.wins_matter(self, manager: Str, at: RoundId, pair: [Text]) -> Bool {
   Side.all.any(side => {
     (here, there) = (@round(side, at, pair), @round(side.other(), at, pair))
     mixed = here.wins.filter(win => @bid(win).manager != manager)

@@ -14,10 +14,9 @@ pub fn overview(comparison: Comparison) -> Text {
   ]
 
   fee = if season.fee > 0 { "Each winning claim also costs a fee of ${season.fee}.\n" } else { "" }
-  change = if comparison.turned_tie is some(tie) {
-    "Turning only tie {tie}"
-  } else {
-    "The new processing"
+  change = match comparison.rules {
+    :new_processing => "The new processing"
+    :turned(tie) => "Turning only tie {tie}"
   }
 
   var sections: List<Text> = [

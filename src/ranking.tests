@@ -64,7 +64,7 @@ test "the list has the model's ties, figures and order, for everyone and each ma
     models = model_ties(season)
       .sorted_by(tie => -tie.amount)
       .sorted_by(tie => tie.week)
-      .map(tie => Model.of(season, tie))
+      .map(tie => Model.of(season, :turned(tie)))
       .sorted_by(model => -model.changed().size)
     choices: List<Text?> = [none, "Ada", "Ben", "Cy"]
     for manager in choices {
@@ -80,7 +80,7 @@ test "the list has the model's ties, figures and order, for everyone and each ma
 }
 
 fn true_row(model: Model) -> Text {
-  tie = model.turned else panic("a row is for a turned league")
+  :turned(tie) = model.rules else panic("a row is for a turned league")
   changed = model.changed()
   stale = changed.count(id => {
     (offer, opening) = (model.bid(id), model.shadow[id.week].opening)

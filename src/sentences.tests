@@ -28,7 +28,7 @@ test "the story of a tie that changed the priority order is the true one" (seed:
 }
 
 fn check_accounts(compared: Comparison) {
-  model = Model.of(compared.season, compared.turned_tie)
+  model = Model.of(compared.season, compared.rules)
   for team in compared.season.teams {
     (_, some(below_heading)) =
       account(compared, team.manager).cut_text("-\n") else panic("it has a heading")
@@ -104,7 +104,7 @@ fn true_loss(model: Model, side: Side, id: BidId, winner: Size) -> Text {
   night = model.night(side, id.week)
   (moment, order) = match side {
     :legacy => ("when the night began", night.opening)
-    :shadow if model.turned is some(tie) and (tie.week != id.week or tie.amount != bid.amount) =>
+    :shadow if model.rules is :turned(tie) and (tie.week != id.week or tie.amount != bid.amount) =>
       ("when the night began", night.opening)
     :shadow => ("at that moment", night.turns[night.time_of_win(winner)].before)
   }
@@ -222,7 +222,7 @@ fn last_player_won(model: Model, manager: Str, before_award: BidId) -> Text {
 test "what a headline says of a player is what became of him in the new league" (seed: u64) {
   set_time_limit(300s)
   for compared in drawn_comparisons(seed) {
-    model = Model.of(compared.season, compared.turned_tie)
+    model = Model.of(compared.season, compared.rules)
     for difference in compared.differences {
       bid = model.bid(difference.id)
       fate = fate_of(model, difference.id)
@@ -257,13 +257,13 @@ test "every number and link in the overview is the true one" (seed: u64) {
   set_time_limit(300s)
   for compared in drawn_comparisons(seed) {
     season = compared.season
-    model = Model.of(season, compared.turned_tie)
+    model = Model.of(season, compared.rules)
     var origins = List<Origin>()
     for difference in compared.differences { origins.push_unique(difference.origin) }
 
-    change = match model.turned {
-      some(tie) => "Turning only tie {tie.week + 1}:{tie.amount}"
-      none => "The new processing"
+    change = match model.rules {
+      :turned(tie) => "Turning only tie {tie.week + 1}:{tie.amount}"
+      :new_processing => "The new processing"
     }
 
     fee = if season.fee == 0 {

@@ -14,10 +14,6 @@ pub fn TieId.parse(text: Str) -> TieId? {
   TieId { week: try Size.of(number - 1), amount: try amount.parse_digits(10) }
 }
 
-// Whether the new league takes these bids by the priority order of the moment. A turned league does
-// so only for its own tie.
-pub fn TieId.is_live(self, turned_tie: TieId?) -> Bool { turned_tie is none or turned_tie == self }
-
 pub spec fn is_tie(tie: TieId, weeks: [List<Bid>]) -> Bool {
   weeks.get(tie.week) is some(bids) and is_tied(tie.amount, bids)
 }

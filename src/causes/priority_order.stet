@@ -2,7 +2,6 @@
 // NOTES.md gives the rule.
 import /src/differences { BidId, Cause, Swap }
 import /src/replay { Side }
-import /src/tie { TieId }
 import ./refusal { cause_of_refusal }
 import ./round { Round }
 import ./trail { Trail }
@@ -30,9 +29,8 @@ fn cause_of_order(trail: Trail, pair: [Text], week: Size) -> Cause? {
 
   // Whoever won last is behind, so this goes back from the lowest amount.
   for amount in Set.of(wins.map(index => bids[index].amount)).keys().sorted() {
-    is_live = TieId { week, amount }.is_live(trail.turned_tie)
-    legacy = Round.of(nights.legacy, pair, amount, is_live: false)
-    shadow = Round.of(nights.shadow, pair, amount, is_live)
+    legacy = Round.of(nights.legacy, pair, amount, :when_night_began)
+    shadow = Round.of(nights.shadow, pair, amount, trail.rules.order_used(week, amount))
     deciding = [legacy.deciding_win(shadow), shadow.deciding_win(legacy)].filter_map(
       win => trail.position_of(BidId { week, index: try win })
     )

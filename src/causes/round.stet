@@ -2,6 +2,7 @@
 // it matters only how many bids each of them wins, and not which.
 import ../league { Bid, Dollars, rotate }
 import ../night { Night }
+import /src/shadow_rules { OrderUsed }
 
 // Two managers' wins while one league's night was at one amount. A higher bid that waited for one
 // of them isn't counted, since it's awarded straight afterwards and moves nobody.
@@ -10,10 +11,10 @@ pub type Round {
   wins: List<Size>,                  // In the order of the awards.
   pub readonly opening: List<Text>,  // The two in order, when the night began.
   order: List<Text>,                 // The same, when it came to this amount.
-  is_live: Bool,                     // Whether a tie goes by the order of the moment.
+  order_used: OrderUsed,
 }
 
-pub fn Round.of(night: Night, pair: [Text], amount: Dollars, is_live: Bool) -> Round {
+pub fn Round.of(night: Night, pair: [Text], amount: Dollars, order_used: OrderUsed) -> Round {
   opening = pair.sorted_by(manager => night.opening.place(manager))
   var order = copy opening, wins = List<Size>()
   for index in night.awards() {
@@ -28,7 +29,7 @@ pub fn Round.of(night: Night, pair: [Text], amount: Dollars, is_live: Bool) -> R
     }
   }
 
-  Round { bids: night.bids, wins, opening, order, is_live }
+  Round { bids: night.bids, wins, opening, order, order_used }
 }
 
 fn Round.wins_of(self, manager: Str) -> List<Size> {
@@ -62,7 +63,9 @@ pub fn Round.swapped_wins(self, other: Round) -> (Size, Size) {
 // Whether the manager would end the round behind, with this many wins in it.
 fn Round.ends_behind(self, manager: Str, count: Int) -> Bool {
   rival_count = @wins.size - @wins_of(manager).size
-  if count > 0 and rival_count > 0 and not @is_live { return @opening[1] == manager }
+  if count > 0 and rival_count > 0 and @order_used is :when_night_began {
+    return @opening[1] == manager
+  }
 
   // They take turns, until one of them has nothing more to win.
   if count == rival_count { @order[1] == manager } else { count > rival_count }

@@ -3,13 +3,13 @@ import /src/commissioner { Position, Refusal }
 import /src/differences { BidId, Difference }
 import /src/league { Bid, Dollars }
 import /src/replay { Side, Week }
+import /src/shadow_rules { ShadowRules }
 import /src/single_pass { legacy_turn }
-import /src/tie { TieId }
 
 pub data Trail {
   positions: read Map<Text, Position>,
   fee: Dollars,
-  turned_tie: TieId?,
+  rules: ShadowRules,
   weeks: [Week],
   found: List<Difference>,  // In the order of their turns.
 }
