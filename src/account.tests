@@ -1,27 +1,22 @@
 // main.tests compares a whole report. These cover the wording that it doesn't reach.
 import random
-import ./helpers { bid, positions, random_bids, teams }
+import ./helpers { bid, one_line, positions, random_bids, teams, tie_for_ames }
 import ./league { Bid }
 import ./season { Season }
 
 // The manager's account, on one line.
 fn account_of(manager: Str, take weeks: List<List<Bid>>) -> Text {
   compared = Comparison.of(Season(positions(), teams(), weeks))
-  account(compared, manager).words().list().join(" ")
-}
-
-// Ames goes to Ada in the old league, and to Ben in the new.
-fn tied_week() -> List<Bid> {
-  [bid("Ada", 9, "WR Cole", "WR 1 of Ada"), bid("Ada", 5, "RB Ames"), bid("Ben", 5, "RB Ames")]
+  one_line(account(compared, manager))
 }
 
 test "a manager with no differences is told so" {
-  expect account_of("Cy", [tied_week()]).ends_with("- Every claim of yours ended the same way.")
+  expect account_of("Cy", [tie_for_ames()]).ends_with("- Every claim of yours ended the same way.")
   expect account_of("Cy", []).ends_with("- Every claim of yours ended the same way.")
 }
 
 test "a bid for an owned player names the owner" {
-  weeks = [tied_week(), [bid("Ada", 1, "RB Bell", "RB Ames")]]
+  weeks = [tie_for_ames(), [bid("Ada", 1, "RB Bell", "RB Ames")]]
   expect account_of("Cy", weeks + [[bid("Cy", 1, "RB Ames")]])
     .contains("old: Won. new: Lost. He was already on Ben's roster.")
   expect account_of("Ben", weeks + [[bid("Ben", 1, "RB Ames")]])
@@ -30,16 +25,16 @@ test "a bid for an owned player names the owner" {
 
 test "a bid can lose to the same manager's other bid" {
   bids = [bid("Ada", 3, "RB Bell", "RB Ames"), bid("Ada", 2, "RB Bell")]
-  expect account_of("Ada", [tied_week(), bids])
+  expect account_of("Ada", [tie_for_ames(), bids])
     .contains("old: Lost. Another claim of yours had won him, for $3. new: Won.")
 }
 
 test "a later tie is explained by what changed the priority order" {
   kickers = [bid("Ada", 1, "K Eng", "K 1 of Ada"), bid("Ben", 1, "K Eng", "K 1 of Ben")]
-  expect account_of("Ada", [tied_week(), kickers])
+  expect account_of("Ada", [tie_for_ames(), kickers])
     .contains("why: The priority order differed because of #2 (in week 1, Ben gains RB Ames).")
 
-  no_contest = tied_week()[..2] + [bid("Ben", 5, "RB Bell")]
+  no_contest = tie_for_ames()[..2] + [bid("Ben", 5, "RB Bell")]
   expect account_of("Ada", [no_contest, kickers]).contains(
     "why: In week 1, Ada bid $5 for RB Ames, and Ben bid the same for RB Bell, so the tie decided "
       + "who ended further back in the priority order."
@@ -57,9 +52,9 @@ test "a second look names the win that let it through, and not just the latest" 
   expect account_of("Ada", [bids]).count("awarded it once Ada had won K Eng.") == 2
 }
 
-// The headline of each difference that follows `tied_week`'s two.
+// The headline of each difference that follows `tie_for_ames`'s two.
 fn headlines_after_tie(take weeks: List<List<Bid>>) -> List<Text> {
-  compared = Comparison.of(Season(positions(), teams(), [tied_week()] + weeks))
+  compared = Comparison.of(Season(positions(), teams(), [tie_for_ames()] + weeks))
   compared.differences[2..].map(difference => compared.headline(difference))
 }
 

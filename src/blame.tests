@@ -3,7 +3,7 @@
 import ./account { account }
 import ./comparison { Comparison }
 import ./differences { BidId }
-import ./helpers { second_look_seasons, spending_seasons, tying_comparisons }
+import ./helpers { one_line, second_look_seasons, spending_seasons, tying_comparisons }
 import ./model { Model, ModelRound, RoundId, order_in, owner_in, team_in }
 import ./replay { Side }
 
@@ -28,7 +28,7 @@ test "an entry that says that a manager couldn't pay has amounts that show why" 
     compared = Comparison.of(season)
     for team in season.teams {
       for entry in account(compared, team.manager).split_text("\n#") {
-        line = entry.words().list().join(" ")
+        line = one_line(entry)
         (offer, some(shortfall)) = line.cut_text("you had only") else continue
 
         // Whatever follows the budget in that sentence has to be paid as well as the bid.

@@ -1,5 +1,5 @@
 import random
-import ./helpers { bid, positions, random_bids, seasons_with_fees, teams }
+import ./helpers { bid, positions, random_bids, seasons_with_fees, teams, tie_for_ames }
 import ./league { Bid, Dollars }
 import ./replay { replay }
 
@@ -10,24 +10,18 @@ fn trace(take weeks: List<List<Bid>>, fee: Dollars = 0) -> List<Difference> {
 
 fn id(week: Size, index: Size) -> BidId { BidId { week, index } }
 
-// Ada wins Cole, and then ties with Ben for Ames. He goes to Ada in the old league, and to Ben in
-// the new. Those are differences 0 and 1.
-fn tied_week() -> List<Bid> {
-  [bid("Ada", 9, "WR Cole", "WR 1 of Ada"), bid("Ada", 5, "RB Ames"), bid("Ben", 5, "RB Ames")]
-}
-
 fn causes_after_tie(take bids: List<Bid>) -> List<Cause> {
-  trace([tied_week(), bids])[2..].map(difference => difference.cause)
+  trace([tie_for_ames(), bids])[2..].map(difference => difference.cause)
 }
 
 test "a bid that loses under both isn't a difference" {
   expect trace([[bid("Ada", 5, "RB Ames"), bid("Ben", 5, "RB Ames")]]).is_empty()
-  expect trace([tied_week() + [bid("Cy", 1, "RB Ames")]]).size == 2
+  expect trace([tie_for_ames() + [bid("Cy", 1, "RB Ames")]]).size == 2
 }
 
 test "both sides of a tie begin with the tie-break" {
   origin = Origin.tie_break(Swap { legacy_first: id(0, 1), shadow_first: id(0, 2) })
-  expect trace([tied_week()]) == [
+  expect trace([tie_for_ames()]) == [
     Difference { id: id(0, 1), won_under: :legacy, cause: :rule(origin), origin },
     Difference { id: id(0, 2), won_under: :shadow, cause: :rule(origin), origin },
   ]
@@ -46,7 +40,7 @@ test "a tie spreads to a manager who had no part in it" {
 }
 
 test "a tie spreads through a player who was dropped in only one league" {
-  found = trace([tied_week(), [bid("Ada", 1, "RB Bell", "RB Ames")], [bid("Cy", 1, "RB Ames")]])
+  found = trace([tie_for_ames(), [bid("Ada", 1, "RB Bell", "RB Ames")], [bid("Cy", 1, "RB Ames")]])
   expect found[3].id == id(2, 0) and found[3].cause == :follows(2)
   expect found[3].origin == found[0].origin
 }
@@ -67,31 +61,31 @@ test "where an earlier difference and tonight's win each turn a tie, the earlier
 }
 
 test "the cause is the difference that mattered, and not just the manager's latest" {
-  found = trace([tied_week(), [bid("Ada", 1, "K Eng")], [bid("Ada", 1, "RB Bell", "RB Ames")]])
+  found = trace([tie_for_ames(), [bid("Ada", 1, "K Eng")], [bid("Ada", 1, "RB Bell", "RB Ames")]])
   expect found.map(difference => difference.cause)[2..] == [:follows(0), :follows(0)]
 }
 
 test "a win that cost nothing isn't why a budget fell short" {
   bids = [bid("Ben", 0, "RB Bell", "RB Ames")]
-  found = trace([tied_week(), bids, [bid("Ben", 96, "WR Dunn", "WR 1 of Ben")]])
+  found = trace([tie_for_ames(), bids, [bid("Ben", 96, "WR Dunn", "WR 1 of Ben")]])
   expect found.map(difference => difference.cause)[2..] == [:follows(1), :follows(1)]
 }
 
 test "the fee on a win of $0 can be why a budget fell short" {
   bids = [bid("Ben", 0, "RB Bell", "RB Ames")]
-  found = trace([tied_week(), bids, [bid("Ben", 90, "WR Dunn", "WR 1 of Ben")]], fee: 2)
+  found = trace([tie_for_ames(), bids, [bid("Ben", 90, "WR Dunn", "WR 1 of Ben")]], fee: 2)
   expect found.map(difference => difference.cause)[2..] == [:follows(1), :follows(2)]
 }
 
-// After `tied_week`, the tie costs Ben $2 more for Eng, and a second look then wins him Fox.
+// After `tie_for_ames`, the tie costs Ben $2 more for Eng, and a second look then wins him Fox.
 fn costly_second_look(amount: Dollars) -> List<Bid> {
   [bid("Ben", amount, "QB Fox", "K Eng"), bid("Ben", 2, "K Eng", "RB Ames")]
 }
 
 test "of two origins that cost the same, the later win is the one that was awarded later" {
   too_dear = bid("Ben", 90, "WR Dunn", "WR 1 of Ben")
-  expect trace([tied_week(), costly_second_look(7), [too_dear]])[4].cause == :follows(2)
-  expect trace([tied_week(), costly_second_look(6), [too_dear]])[4].cause == :follows(3)
+  expect trace([tie_for_ames(), costly_second_look(7), [too_dear]])[4].cause == :follows(2)
+  expect trace([tie_for_ames(), costly_second_look(6), [too_dear]])[4].cause == :follows(3)
 }
 
 test "a tie for different players changes no result, but can settle a later one" {
@@ -107,7 +101,7 @@ test "a tie for different players changes no result, but can settle a later one"
 
 test "an equal bid that had its turn first, and was refused, didn't lose a tie" {
   found = trace([
-    tied_week() + [bid("Cy", 1, "WR Dunn", "WR 1 of Cy")],
+    tie_for_ames() + [bid("Cy", 1, "WR Dunn", "WR 1 of Cy")],
     [
       bid("Ada", 1, "RB Bell", "RB Ames"),
       bid("Ada", 1, "K Eng", "K 1 of Ada"),
@@ -127,7 +121,7 @@ test "a second look is an origin of its own" {
 }
 
 test "a second look is an origin even if the win that it waited for came from a tie" {
-  found = trace([tied_week() + [bid("Ben", 8, "RB Bell", "RB Ames")]])
+  found = trace([tie_for_ames() + [bid("Ben", 8, "RB Bell", "RB Ames")]])
   expect found[0].id == id(0, 3) and found[0].cause == :rule(:second_look(id(0, 3)))
 }
 
@@ -136,7 +130,7 @@ test "a second look is an origin even if the win that it waited for came from a 
 test "a second look isn't the cause where going back wouldn't have helped the old module" {
   kicker = bid("Cy", 2, "K Eng")
   owned = trace([
-    tied_week(),
+    tie_for_ames(),
     [bid("Ben", 1, "RB Bell", "RB Ames")],
     [bid("Cy", 9, "RB Ames", "K 1 of Cy"), kicker],
   ])
@@ -156,7 +150,7 @@ test "a second look isn't the cause if the old league had given away the player 
 
   // Ames is free in the new league alone.
   for_ames = [bid("Cy", 4, "QB Fox", "RB Ames"), bid("Cy", 1, "RB Ames")]
-  found = trace([tied_week(), [bid("Ben", 1, "RB Bell", "RB Ames")], for_ames])
+  found = trace([tie_for_ames(), [bid("Ben", 1, "RB Bell", "RB Ames")], for_ames])
   expect found[3].id == id(2, 0) and found[3].cause == :follows(2)
 }
 
@@ -164,7 +158,7 @@ test "a second look is still the cause if another win in the old league would ha
   // Cy has to drop a running back to make room for Bell. He does so for Fox in the new league. In
   // the old one Ada takes Fox, and he does so for Eng.
   found = trace([
-    tied_week(),
+    tie_for_ames(),
     [bid("Ben", 1, "WR Dunn", "RB 1 of Ben")],
     [bid("Cy", 1, "RB 1 of Ben")],
     [
@@ -186,7 +180,7 @@ test "a second look isn't the cause if the old league couldn't have paid for bot
     == [:rule(:second_look(id(1, 0)))]
 }
 
-// After `tied_week`, Ben wins Bell in both leagues. But in the new one he has too many running
+// After `tie_for_ames`, Ben wins Bell in both leagues. But in the new one he has too many running
 // backs until he drops Ames, so that takes a second look.
 fn delayed_win() -> List<Bid> {
   [bid("Ben", 5, "RB Bell", "WR 1 of Ben"), bid("Ben", 1, "QB Fox", "RB Ames")]
@@ -194,13 +188,13 @@ fn delayed_win() -> List<Bid> {
 
 test "a win that was only delayed passes on its cause to a bid that depended on it" {
   bids = delayed_win() + [bid("Ben", 4, "WR Dunn", "RB Bell"), bid("Cy", 2, "WR Dunn")]
-  found = trace([tied_week(), bids])
+  found = trace([tie_for_ames(), bids])
   expect found[2].id == id(1, 2) and found[2].cause == :follows(1)
 }
 
 test "a delayed win's cause is what held it up, and not the manager's latest difference" {
   bids = delayed_win() + [bid("Ben", 4, "WR Dunn", "RB Bell"), bid("Cy", 2, "WR Dunn")]
-  found = trace([tied_week(), [bid("Ben", 1, "K Eng")], bids])
+  found = trace([tie_for_ames(), [bid("Ben", 1, "K Eng")], bids])
   expect found[2].id == id(1, 0)
   expect found[3].id == id(2, 2) and found[3].cause == :follows(1)
 }
@@ -210,18 +204,18 @@ test "a win that was only delayed isn't why a budget fell short" {
   spending: List<Bid> = [bid("Ben", 20, "QB Fox"), bid("Ben", 20, "RB Bell", "WR 1 of Ben")]
   delayed: List<Bid> = [bid("Ben", 35, "K Eng", "QB Fox"), bid("Ben", 1, "QB Fox", "RB Ames")]
   too_dear = bid("Ben", 26, "WR Dunn", "WR 2 of Ben")
-  found = trace([tied_week(), spending, delayed + [too_dear]])
+  found = trace([tie_for_ames(), spending, delayed + [too_dear]])
   expect found[4].id == id(2, 2) and found[4].cause == :follows(3)
 
   // This one takes the $25 that the delayed win left.
   old_only = bid("Ben", 25, "WR 1 of Ada", "RB Bell")
-  again = trace([tied_week(), spending, delayed + [old_only, Bid { ..too_dear, amount: 2 }]])
+  again = trace([tie_for_ames(), spending, delayed + [old_only, Bid { ..too_dear, amount: 2 }]])
   expect again[5].id == id(2, 3) and again[5].cause == :follows(4)
 }
 
 test "a win that was only delayed passes on its cause to a later tie" {
   found = trace([
-    tied_week(),
+    tie_for_ames(),
     delayed_win() + [bid("Cy", 3, "K Eng", "K 1 of Cy")],
     [bid("Ben", 1, "WR Dunn", "WR 2 of Ben"), bid("Cy", 1, "WR Dunn", "WR 2 of Cy")],
   ])
@@ -230,11 +224,11 @@ test "a win that was only delayed passes on its cause to a later tie" {
     == [:follows_in_priority(1), :follows_in_priority(1)]
 }
 
-// After `tied_week`, Cy is ahead of Ada in both leagues. These bids of theirs come after a win of
-// Cy's. Returns why the two leagues then settle a tie between them differently.
+// After `tie_for_ames`, Cy is ahead of Ada in both leagues. These bids of theirs come after a win
+// of Cy's. Returns why the two leagues then settle a tie between them differently.
 fn cause_of_next_tie(bids: [Bid]) -> Cause {
   kickers = [bid("Ada", 1, "K Eng", "K 1 of Ada"), bid("Cy", 1, "K Eng", "K 1 of Cy")]
-  found = trace([tied_week(), [bid("Cy", 9, "WR Dunn", "WR 1 of Cy")] + bids, kickers])
+  found = trace([tie_for_ames(), [bid("Cy", 9, "WR Dunn", "WR 1 of Cy")] + bids, kickers])
   expect found[found.size - 1].id.week == 2
   found[found.size - 1].cause
 }
@@ -261,7 +255,7 @@ test "a wait isn't blamed for the order if the win that it waited for had anothe
   // Ames holds up Ben's bid for Bell. But he ends behind Cy by winning Fox, whom a second look has
   // made Cy miss.
   found = trace([
-    tied_week(),
+    tie_for_ames(),
     [
       bid("Ben", 5, "RB Bell", "WR 1 of Ben"),
       bid("Cy", 4, "WR Dunn", "K Eng"),

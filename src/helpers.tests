@@ -28,6 +28,15 @@ pub fn bid(manager: Str, amount: Dollars, player: Str, drop: Text? = none) -> Bi
   Bid { manager, player, amount, drop }
 }
 
+// Ada wins Cole, and then ties with Ben for Ames. He goes to Ada in the old league, and to Ben in
+// the new. As a season's first week, that makes differences 0 and 1.
+pub fn tie_for_ames() -> List<Bid> {
+  [bid("Ada", 9, "WR Cole", "WR 1 of Ada"), bid("Ada", 5, "RB Ames"), bid("Ben", 5, "RB Ames")]
+}
+
+// Undoes a report's wrapping and alignment.
+pub fn one_line(text: Str) -> Text { text.words().list().join(" ") }
+
 // A crowded night, with so few amounts and players that bids often tie or depend on each other.
 // Some are for owned players, or drop one that the manager doesn't have.
 pub fn random_bids(edit rng: random.Rng) -> List<Bid> {
@@ -140,11 +149,6 @@ fn tangled_season(seed: u64, fee: Dollars = 0, amounts: Int = 3) -> Season {
   }
 
   Season(players, opening, weeks, fee)
-}
-
-// Ames goes to Ada in the old league, and to Ben in the new.
-pub fn tie_for_ames() -> List<Bid> {
-  [bid("Ada", 9, "WR Cole", "WR 1 of Ada"), bid("Ada", 5, "RB Ames"), bid("Ben", 5, "RB Ames")]
 }
 
 // Seasons in which bids wait for wins that the old league may already have made, given to someone

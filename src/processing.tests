@@ -1,5 +1,5 @@
 import random
-import ./helpers { bid, positions, random_bids, teams }
+import ./helpers { bid, positions, random_bids, teams, tie_for_ames }
 import ./model { model_night }
 
 fn new_night(bids: [Bid]) -> Night { process(League.of(teams()), bids, positions()) }
@@ -19,11 +19,7 @@ test "a tie goes to the manager who is ahead" {
 }
 
 test "a manager who has just won is at the back for the next tie" {
-  night = new_night([
-    bid("Ada", 9, "WR Cole", "WR 1 of Ada"),
-    bid("Ada", 5, "RB Ames"),
-    bid("Ben", 5, "RB Ames"),
-  ])
+  night = new_night(tie_for_ames())
   expect night.awards() == [0, 2] and night.league.priority == ["Cy", "Ada", "Ben"]
 }
 

@@ -1,24 +1,17 @@
 import ./comparison { Comparison }
-import ./helpers { bid, drawn_seasons, positions, teams }
+import ./helpers { bid, drawn_seasons, one_line, positions, teams, tie_for_ames }
 import ./league { Bid }
 import ./model { Model, model_ties, owner_in, team_in }
 import ./overview { overview }
-
-fn one_line(text: Str) -> Text { text.words().list().join(" ") }
 
 // The lines with a colon are "Listed:" and then the table's rows.
 fn rows_in(printed: Str) -> List<Text> {
   printed.lines().filter(line => line.has(':'))[1..].map(line => one_line(line))
 }
 
-// Ames goes to Ada in the old league, and to Ben in the turned one. That changes two bids.
+// The rows for a season that opens with the tie for Ames, which changes two bids when it's turned.
 fn rows_after_tie(take weeks: List<List<Bid>>) -> List<Text> {
-  tied: List<Bid> = [
-    bid("Ada", 9, "WR Cole", "WR 1 of Ada"),
-    bid("Ada", 5, "RB Ames"),
-    bid("Ben", 5, "RB Ames"),
-  ]
-  rows_in(ranking(Season(positions(), teams(), [tied] + weeks), none))
+  rows_in(ranking(Season(positions(), teams(), [tie_for_ames()] + weeks), none))
 }
 
 test "a lost bid is stale if its night began with its drop elsewhere or its player owned" {

@@ -1,13 +1,11 @@
 import random
 import ./commissioner { Commissioner, Refusal }
-import ./helpers { bid, drawn_seasons, positions, random_bids, team, teams }
+import ./helpers { bid, drawn_seasons, positions, random_bids, team, teams, tie_for_ames }
 import ./model { model_night, model_season }
 
 test "each processing carries its own league into the next week" {
-  weeks = replay(Season(positions(), teams(), [
-    [bid("Ada", 9, "WR Cole", "WR 1 of Ada"), bid("Ada", 5, "RB Ames"), bid("Ben", 5, "RB Ames")],
-    [bid("Ada", 1, "RB Bell", "RB Ames")],
-  ]))
+  weeks =
+    replay(Season(positions(), teams(), [tie_for_ames(), [bid("Ada", 1, "RB Bell", "RB Ames")]]))
 
   expect weeks.map(week => week.legacy.awards()) == [[0, 1], [0]]
   expect weeks.map(week => week.shadow.awards()) == [[0, 2], []]

@@ -3,12 +3,10 @@
 import ./account { account }
 import ./comparison { Comparison }
 import ./differences { BidId, Difference, Origin }
-import ./helpers { drawn_seasons, tying_comparisons }
+import ./helpers { drawn_seasons, one_line, tying_comparisons }
 import ./model { Model, model_ties, owner_in, place_in, team_in, team_refusal }
 import ./overview { overview }
 import ./replay { Side }
-
-fn one_line(text: Str) -> Text { text.words().list().join(" ") }
 
 // Each drawn season under the new processing, and with each of its ties turned.
 fn drawn_comparisons(seed: u64) -> List<Comparison> {

@@ -1,4 +1,4 @@
-import ./helpers { bid, drawn_seasons, positions, teams }
+import ./helpers { bid, drawn_seasons, positions, teams, tie_for_ames }
 import ./league { Bid, Dollars, League }
 import ./model { model_season, model_ties }
 import ./replay { legacy_nights }
@@ -26,20 +26,14 @@ test "within the tie, a manager who is refused has the next turn too" {
 }
 
 test "the night's other ties go by the order when it began" {
-  bids = [
-    bid("Ada", 9, "WR Cole", "WR 1 of Ada"),
-    bid("Ada", 5, "RB Ames"),
-    bid("Ben", 5, "RB Ames"),
-    bid("Ada", 1, "K Eng", "K 1 of Ada"),
-    bid("Cy", 1, "K Eng", "K 1 of Cy"),
-  ]
+  bids = tie_for_ames() + [bid("Ada", 1, "K Eng", "K 1 of Ada"), bid("Cy", 1, "K Eng", "K 1 of Cy")]
   expect awards(5, [bids]) == [[0, 2, 3]]
   expect awards(1, [bids]) == [[0, 1, 4]]
 }
 
 test "a later tie at the same amount goes by the turned league's order when its night began" {
   expect awards(5, [
-    [bid("Ada", 9, "WR Cole", "WR 1 of Ada"), bid("Ada", 5, "RB Ames"), bid("Ben", 5, "RB Ames")],
+    tie_for_ames(),
     [
       bid("Ada", 9, "WR Dunn", "WR 2 of Ada"),
       bid("Ada", 5, "K Eng", "K 1 of Ada"),
