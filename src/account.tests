@@ -1,6 +1,7 @@
 // main.tests compares a whole report. These cover the wording that it doesn't reach.
 import random
-import ./helpers { bid, one_line, positions, random_bids, teams, tie_for_ames }
+import ./generators { crowded_bids }
+import ./helpers { bid, one_line, positions, teams, tie_for_ames }
 import ./league { Bid }
 import ./season { Season }
 
@@ -78,7 +79,7 @@ test "a manager who has the player already isn't said to miss him" {
 
 test "an account has each of its manager's changed claims, and no others" (seed: u64) {
   var rng = random.new(seed)
-  bids = List.filled_by(5, _ => random_bids(edit rng))
+  bids = List.filled_by(5, _ => crowded_bids(edit rng))
   compared = Comparison.of(Season(positions(), teams(rng.below(20)), bids))
   for manager in ["Ada", "Ben", "Cy"] {
     var expected = List<Text>()

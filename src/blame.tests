@@ -3,13 +3,16 @@
 import ./account { account }
 import ./comparison { Comparison }
 import ./differences { BidId }
-import ./helpers { one_line, second_look_seasons, spending_seasons, tying_comparisons }
+import ./generators {
+  comparisons_ending_in_a_tie, seasons_ending_in_short_budgets, seasons_with_doubtful_second_looks,
+}
+import ./helpers { one_line }
 import ./model { Model, ModelRound, RoundId, order_in, owner_in, team_in }
 import ./replay { Side }
 
 test "a short budget is blamed only on an origin that had cost the manager money" (seed: u64) {
   set_time_limit(120s)
-  for season in spending_seasons(seed) {
+  for season in seasons_ending_in_short_budgets(seed) {
     (compared, model) = (Comparison.of(season), Model.of(season))
     for difference in compared.differences {
       (id, short) = (difference.id, difference.won_under.other())
@@ -24,7 +27,7 @@ test "a short budget is blamed only on an origin that had cost the manager money
 
 test "an entry that says that a manager couldn't pay has amounts that show why" (seed: u64) {
   set_time_limit(120s)
-  for season in spending_seasons(seed) {
+  for season in seasons_ending_in_short_budgets(seed) {
     compared = Comparison.of(season)
     for team in season.teams {
       for entry in account(compared, team.manager).split_text("\n#") {
@@ -45,7 +48,7 @@ fn dollars_in(text: Str) -> List<Int> {
 
 test "a changed priority order is blamed only on what changed who was ahead" (seed: u64) {
   set_time_limit(300s)
-  for compared in tying_comparisons(seed) { check_priority(compared) }
+  for compared in comparisons_ending_in_a_tie(seed) { check_priority(compared) }
 }
 
 fn check_priority(compared: Comparison) {
@@ -98,7 +101,7 @@ fn stays_swapped(model: Model, at: RoundId, pair: [Text], until: Size) -> Bool {
 
 test "a second look is blamed only if the old league still had a way to the claim" (seed: u64) {
   set_time_limit(120s)
-  for season in second_look_seasons(seed) {
+  for season in seasons_with_doubtful_second_looks(seed) {
     model = Model.of(season)
     for difference in Comparison.of(season).differences {
       if difference.cause is :rule(:second_look(id)) { expect could_be_rescued(model, id) }

@@ -3,32 +3,33 @@
 import ./commissioner { Refusal }
 import ./comparison { Comparison }
 import ./differences { BidId, Difference, Swap }
-import ./helpers {
-  bid, drawn_seasons, positions, second_look_seasons, spending_seasons, teams, tie_for_ames,
-  tying_comparisons,
+import ./generators {
+  comparisons_ending_in_a_tie, seasons_ending_in_short_budgets, seasons_of_each_kind,
+  seasons_with_doubtful_second_looks,
 }
+import ./helpers { bid, positions, teams, tie_for_ames }
 import ./league { Bid, Team }
 import ./model { Model, RoundId, Turn, model_ties, owner_in, place_in, team_in }
 import ./replay { Side }
 import ./season { Season }
 
 test "each difference is put down to what really brought it about" (seed: u64) {
-  for season in drawn_seasons(seed) { check_causes(Comparison.of(season)) }
+  for season in seasons_of_each_kind(seed) { check_causes(Comparison.of(season)) }
 }
 
 test "a short budget is put down to the origin that had cost most" (seed: u64) {
   set_time_limit(120s)
-  for season in spending_seasons(seed) { check_causes(Comparison.of(season)) }
+  for season in seasons_ending_in_short_budgets(seed) { check_causes(Comparison.of(season)) }
 }
 
 test "a changed priority order is put down to the last round that settled it" (seed: u64) {
   set_time_limit(300s)
-  for compared in tying_comparisons(seed) { check_causes(compared) }
+  for compared in comparisons_ending_in_a_tie(seed) { check_causes(compared) }
 }
 
 test "a late win that the old league had no way to is put down to what was in the way" (seed: u64) {
   set_time_limit(120s)
-  for season in second_look_seasons(seed) { check_causes(Comparison.of(season)) }
+  for season in seasons_with_doubtful_second_looks(seed) { check_causes(Comparison.of(season)) }
 }
 
 test "a rival that was refused while a bid waited didn't lose a tie to it" {
@@ -42,7 +43,7 @@ test "a rival that was refused while a bid waited didn't lose a tie to it" {
 
 test "every difference in a turned league goes back to its tie" (seed: u64) {
   set_time_limit(300s)
-  for season in drawn_seasons(seed) {
+  for season in seasons_of_each_kind(seed) {
     for tie in model_ties(season) {
       compared = Comparison.of_tie(season, tie)
       check_causes(compared)

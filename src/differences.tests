@@ -1,5 +1,5 @@
-import random
-import ./helpers { bid, positions, random_bids, seasons_with_fees, teams, tie_for_ames }
+import ./generators { season_of_blind_bids, seasons_with_fees }
+import ./helpers { bid, positions, teams, tie_for_ames }
 import ./league { Bid, Dollars }
 import ./replay { replay }
 
@@ -271,10 +271,8 @@ test "a wait isn't blamed for the order if the win that it waited for had anothe
     == [:follows_in_priority(4), :follows_in_priority(4)]
 }
 
-// Checks a crowded season's differences against the nights' own records.
-fn check_random_season(seed: i128) {
-  var rng = random.new(seed)
-  season = Season(positions(), teams(rng.below(20)), List.filled_by(6, _ => random_bids(edit rng)))
+// Checks a season's differences against the nights' own records.
+fn check_differences(season: Season) {
   weeks = replay(season)
   found = find(season, weeks)
   for week, nights in weeks {
@@ -311,7 +309,7 @@ fn check_swap(week: Week, swap: Swap) {
 }
 
 test "every changed result is listed once, with a cause that came before it" (seed: u64) {
-  check_random_season(seed)
+  check_differences(season_of_blind_bids(seed))
 }
 
 test "a fee leads to the same differences as adding it to every bid by hand" (seed: u64) {

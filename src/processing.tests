@@ -1,5 +1,6 @@
 import random
-import ./helpers { bid, positions, random_bids, teams, tie_for_ames }
+import ./generators { crowded_bids }
+import ./helpers { bid, positions, teams, tie_for_ames }
 import ./model { model_night }
 
 fn new_night(bids: [Bid]) -> Night { process(League.of(teams()), bids, positions()) }
@@ -99,7 +100,7 @@ test "several nights in a row match the model" (seed: u64) {
   var standings = teams(rng.below(12))
   var current = League.of(standings)
   for _ in 0..4 {
-    bids = random_bids(edit rng)
+    bids = crowded_bids(edit rng)
     night = process(current, bids, positions())
     expected = model_night(:shadow, standings, bids, positions())
     standings = expected.closing

@@ -1,5 +1,6 @@
 import ./comparison { Comparison }
-import ./helpers { bid, drawn_seasons, one_line, positions, teams, tie_for_ames }
+import ./generators { seasons_of_each_kind }
+import ./helpers { bid, one_line, positions, teams, tie_for_ames }
 import ./league { Bid }
 import ./model { Model, model_ties, owner_in, team_in }
 import ./overview { overview }
@@ -52,7 +53,7 @@ test "a tie is listed if other bids win it, even though it leaves the same leagu
 
 test "the list has the model's ties, figures and order, for everyone and each manager" (seed: u64) {
   set_time_limit(300s)
-  for season in drawn_seasons(seed) {
+  for season in seasons_of_each_kind(seed) {
     // The sorts are stable, so the last one counts most.
     models = model_ties(season)
       .sorted_by(tie => -tie.amount)
@@ -92,7 +93,7 @@ fn true_row(model: Model) -> Text {
 
 test "each tie has a row just if its report has a change, and the two agree" (seed: u64) {
   set_time_limit(300s)
-  for season in drawn_seasons(seed) {
+  for season in seasons_of_each_kind(seed) {
     rows = rows_in(ranking(season, none))
     for tie in model_ties(season) {
       compared = Comparison.of_tie(season, tie)

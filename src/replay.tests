@@ -1,6 +1,7 @@
 import random
 import ./commissioner { Commissioner, Refusal }
-import ./helpers { bid, drawn_seasons, positions, random_bids, team, teams, tie_for_ames }
+import ./generators { crowded_bids, crowded_bids_limit, seasons_of_each_kind }
+import ./helpers { bid, positions, team, teams, tie_for_ames }
 import ./model { model_night, model_season }
 
 test "each processing carries its own league into the next week" {
@@ -32,7 +33,7 @@ test "both processings charge the season's fee every week" {
 
 test "both processings keep every roster legal" (seed: u64) {
   var rng = random.new(seed)
-  season = Season(positions(), teams(rng.below(12)), List.filled_by(4, _ => random_bids(edit rng)))
+  season = Season(positions(), teams(rng.below(12)), List.filled_by(4, _ => crowded_bids(edit rng)))
   for week in replay(season) {
     for side in Side.all {
       for entry in season.teams {
@@ -44,7 +45,7 @@ test "both processings keep every roster legal" (seed: u64) {
 }
 
 test "both processings match the model in every award, reason and team" (seed: u64) {
-  for season in drawn_seasons(seed) { check_against_model(season) }
+  for season in seasons_of_each_kind(seed) { check_against_model(season) }
 }
 
 fn check_against_model(season: Season) {
@@ -63,16 +64,13 @@ fn check_against_model(season: Season) {
 
 test "with no equal bids and no second look, the two agree on every result and reason" (seed: u64) {
   var rng = random.new(seed)
-  var bids = random_bids(edit rng)
-  for index, edit offer in bids { offer.amount = offer.amount * bids_apart + index }
+  var bids = crowded_bids(edit rng)
+  for index, edit offer in bids { offer.amount = offer.amount * crowded_bids_limit + index }
   [week] = replay(Season(positions(), teams(), [bids])) else panic("there's one week")
   if not week.shadow.awards().any(index => week.shadow.won_on_second_look(index)) {
     expect week.legacy == week.shadow
   }
 }
-
-// random_bids makes fewer than this many.
-const bids_apart = 16
 
 fn contested_season() -> Season {
   Season(positions(), teams(), [
@@ -178,7 +176,7 @@ fn model_results(opening: [Team], bids: [Bid]) -> Results {
 
 test "whatever the old module gets wrong, only the true results are accepted" (seed: u64) {
   var rng = random.new(seed)
-  bids = random_bids(edit rng)
+  bids = crowded_bids(edit rng)
   truth = model_results(teams(), bids)
   expect accepts(bids, truth)
 

@@ -3,14 +3,15 @@
 import ./account { account }
 import ./comparison { Comparison }
 import ./differences { BidId, Difference, Origin }
-import ./helpers { drawn_seasons, one_line, tying_comparisons }
+import ./generators { comparisons_ending_in_a_tie, seasons_of_each_kind }
+import ./helpers { one_line }
 import ./model { Model, model_ties, owner_in, place_in, team_in, team_refusal }
 import ./overview { overview }
 import ./replay { Side }
 
 // Each drawn season under the new processing, and with each of its ties turned.
 fn drawn_comparisons(seed: u64) -> List<Comparison> {
-  drawn_seasons(seed).flat_map(season => {
+  seasons_of_each_kind(seed).flat_map(season => {
     [Comparison.of(season)] + model_ties(season).map(tie => Comparison.of_tie(season, tie))
   })
 }
@@ -22,7 +23,7 @@ test "every place, amount and player in an account is the true one" (seed: u64) 
 
 test "the story of a tie that changed the priority order is the true one" (seed: u64) {
   set_time_limit(300s)
-  for compared in tying_comparisons(seed) { check_accounts(compared) }
+  for compared in comparisons_ending_in_a_tie(seed) { check_accounts(compared) }
 }
 
 fn check_accounts(compared: Comparison) {

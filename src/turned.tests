@@ -1,4 +1,5 @@
-import ./helpers { bid, drawn_seasons, positions, teams, tie_for_ames }
+import ./generators { seasons_of_each_kind }
+import ./helpers { bid, positions, teams, tie_for_ames }
 import ./league { Bid, Dollars, League }
 import ./model { model_season, model_ties }
 import ./replay { legacy_nights }
@@ -49,7 +50,7 @@ test "no bid gets a second look, in the tie or above it" {
 
 test "each tie's turned league matches the model in every award, reason and team" (seed: u64) {
   set_time_limit(300s)
-  for season in drawn_seasons(seed) {
+  for season in seasons_of_each_kind(seed) {
     expect ties_in(season.weeks) == Set.of(model_ties(season))
 
     nights = legacy_nights(season)
