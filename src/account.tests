@@ -1,6 +1,4 @@
-// main.tests compares a whole report. These cover the wording that it doesn't reach.
-import random
-import ./generators { crowded_bids }
+// Examples of an account's wording. sentences.tests checks whole accounts of drawn seasons.
 import ./helpers { bid, one_line, positions, teams, tie_for_ames }
 import ./league { Bid }
 import ./season { Season }
@@ -75,30 +73,4 @@ test "a manager who gets the player by another claim isn't said to miss him" {
 test "a manager who has the player already isn't said to miss him" {
   expect headlines_after_tie([[bid("Ada", 1, "RB Bell", "RB Ames")], [bid("Ben", 1, "RB Ames")]])
     == ["Ada misses RB Bell and doesn't drop RB Ames", "Ben already has RB Ames"]
-}
-
-test "an account has each of its manager's changed claims, and no others" (seed: u64) {
-  var rng = random.new(seed)
-  bids = List.filled_by(5, _ => crowded_bids(edit rng))
-  compared = Comparison.of(Season(positions(), teams(rng.below(20)), bids))
-  for manager in ["Ada", "Ben", "Cy"] {
-    var expected = List<Text>()
-    for number, week in compared.weeks {
-      var choice = 0
-      for index, offer in bids[number] {
-        if offer.manager != manager { continue }
-        choice += 1
-        if week.legacy.awards().has(index) != week.shadow.awards().has(index) {
-          expected.push("Week {number + 1}, choice {choice}")
-        }
-      }
-    }
-
-    text = account(compared, manager)
-    listed = text.lines().filter(line => line.starts_with("#")).map(line => {
-      "{line.cut(':').0.cut(' ').1 else panic("an entry has a number and a week")}"
-    })
-
-    expect listed.sorted() == expected.sorted()
-  }
 }

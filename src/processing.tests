@@ -1,7 +1,5 @@
-import random
-import ./generators { crowded_bids }
+// Nights worked by hand. replay.tests compares drawn ones with the model.
 import ./helpers { bid, positions, teams, tie_for_ames }
-import ./model { model_night }
 
 fn new_night(bids: [Bid]) -> Night { process(League.of(teams()), bids, positions()) }
 
@@ -93,25 +91,4 @@ test "the largest budget can be spent, but only once" {
   ]
   night = process(League.of(teams(most)), bids, positions())
   expect night.awards() == [0, 2] and night.refusals[1] == :over_budget(0)
-}
-
-test "several nights in a row match the model" (seed: u64) {
-  var rng = random.new(seed)
-  var standings = teams(rng.below(12))
-  var current = League.of(standings)
-  for _ in 0..4 {
-    bids = crowded_bids(edit rng)
-    night = process(current, bids, positions())
-    expected = model_night(:shadow, standings, bids, positions())
-    standings = expected.closing
-    expect night.awards() == expected.awards()
-    expect night.league.priority == standings.map(team => team.manager)
-    for team in standings {
-      expect night.league.roster(team.manager).sorted() == team.roster.sorted()
-      expect night.league.budget(team.manager) == team.budget
-    }
-
-    for index in 0..bids.size { expect night.has_won(index) or night.refusals.has(index) }
-    current = night.league
-  }
 }
