@@ -5,9 +5,18 @@ import ./helpers { bid }
 import ./league { Bid, Team }
 
 const example: [u8] = embed "../examples/three-weeks.json"
-const example_report: [u8] = embed "../examples/three-weeks.txt"
-const turned_report: [u8] = embed "../examples/three-weeks-turned.txt"
-const fee_report: [u8] = embed "../examples/three-weeks-fee.txt"
+
+// An output that's expected whole is always a file. It's in examples/ if README.md links to it, and
+// otherwise in test/reports/.
+const examples = embed "../examples/"
+const reports = embed "../test/reports/"
+
+fn prints(file: Str) -> CommandResult {
+  (_, text) = examples.first_where(((name, _)) => name == file)
+    else reports.first_where(((name, _)) => name == file)
+    else panic("there's no such report")
+  CommandResult { stdout: text.utf8_lossy() }
+}
 
 fn with_tool(scene: fn()) {
   scenarios.run(main, autostart: false, files: [("season.json", example)], scene)
@@ -23,7 +32,7 @@ fn rule_broken() -> CommandResult {
 
 test "the example season gives its report, from a file or from standard input" with scenarios {
   with_tool(() => {
-    expected = CommandResult { stdout: example_report.utf8_lossy() }
+    expected = prints("three-weeks.txt")
     expect run_command("replay season.json") == expected
     expect run_command("replay -", input: example) == expected
   })
@@ -55,7 +64,7 @@ test "--manager prints that account alone" with scenarios {
   with_tool(() => {
     printed = run_command("replay season.json --manager Ben").stdout
     expect printed.starts_with("Account for Ben\n") and printed.count("Account for") == 1
-    expect example_report.contains(printed + "\nAccount for Cleo")
+    expect prints("three-weeks.txt").stdout.contains(printed + "\nAccount for Cleo")
   })
 }
 
@@ -85,39 +94,16 @@ fn three_ties() -> Text {
   ])
 }
 
-fn prints(lines: Str) -> CommandResult { CommandResult { stdout: "{lines}\n" } }
-
 test "turning the example's tie leaves out its second look" with scenarios {
   with_tool(() => {
-    expect run_command("replay season.json --tie 1:10")
-      == CommandResult { stdout: turned_report.utf8_lossy() }
+    expect run_command("replay season.json --tie 1:10") == prints("three-weeks-turned.txt")
   })
 }
 
 test "a loss outside the turned tie has the places when its night began" with scenarios {
   with_tool(() => {
-    expect run_command("replay - --tie 1:10 --manager Ben", input: three_ties()) == prints("""
-      Account for Ben, with only tie 1:10 turned
-      ------------------------------------------
-      2 claims of yours ended differently. At the end of the season:
-        old: You have $88 left, and only here do you have Bale, Vetch.
-        new: You have $85 left, and only here do you have Byre, Nettles.
-
-      #2 Week 1, choice 1: $10 for Nettles (RB), dropping Bale
-        old: Lost. Ada bid the same, and when the night began was number 1 in the priority
-             order. You were number 2.
-        new: Won.
-        why: In week 1, Ada and Ben both bid $10 for Nettles. Ada began the night ahead, which
-             is all that the old module looks at. But Ada had since won Quarry and gone to the
-             back, so the new processing put Ben first.
-
-      #4 Week 3, choice 1: $7 for Vetch (K), dropping Byre
-        old: Won.
-        new: Lost. Ada bid the same, and when the night began was number 2 in the priority
-             order. You were number 3.
-        why: The priority order differed because of #3 (in week 2, Ada misses Oxbow and
-             doesn't drop Nettles). That goes back to the week 1 tie between Ada and Ben.
-      """)
+    expect run_command("replay - --tie 1:10 --manager Ben", input: three_ties())
+      == prints("loss-outside-tie.txt")
   })
 }
 
@@ -125,11 +111,8 @@ test "a tie that changes nothing still gets its report" with scenarios {
   with_tool(() => {
     expect run_command("replay - --tie 1:5", input: three_ties()).stdout
       .contains("Turning only tie 1:5 changes the result of 0 claims.")
-    expect run_command("replay - --tie 1:5 --manager Cleo", input: three_ties()) == prints("""
-      Account for Cleo, with only tie 1:5 turned
-      ------------------------------------------
-      Every claim of yours ended the same way.
-      """)
+    expect run_command("replay - --tie 1:5 --manager Cleo", input: three_ties())
+      == prints("tie-changes-nothing.txt")
   })
 }
 
@@ -160,30 +143,13 @@ test "a tie for different players is listed if it settles a later one" with scen
   ])
 
   with_tool(() => {
-    expect run_command("ties -", input: season) == prints("""
-      What each tie changes alone
-      ---------------------------
-      Listed: 1 of 2.
-
-       Tie  Changed  Stale  Managers  First week  Players elsewhere  Budgets off
-      1:10        2      0         2           2                  3            2
-      """)
+    expect run_command("ties -", input: season) == prints("ties-different-players.txt")
   })
 }
 
 test "the ties that change most come first" with scenarios {
   with_tool(() => {
-    expect run_command("ties --seed 1") == prints("""
-      What each tie changes alone
-      ---------------------------
-      Listed: 4 of 49.
-
-       Tie  Changed  Stale  Managers  First week  Players elsewhere  Budgets off
-       1:0       19      9         7           1                 13            4
-      1:10       14      6         6           1                 11            4
-       7:0       12      4         6           7                 11            3
-      4:10        4      1         2           4                  4            1
-      """)
+    expect run_command("ties --seed 1") == prints("ties-seed-1.txt")
     expect run_command("replay --seed 1 --tie 7:0").stdout
       .contains("Turning only tie 7:0 changes the result of 12 claims.")
   })
@@ -191,24 +157,14 @@ test "the ties that change most come first" with scenarios {
 
 test "one manager's ties keep the whole league's figures" with scenarios {
   with_tool(() => {
-    expect run_command("ties --seed 4 --manager Ada") == prints("""
-      What each tie changes alone
-      ---------------------------
-      Listed: 1 of 43.
-
-      Tie  Changed  Stale  Managers  First week  Players elsewhere  Budgets off
-      2:0        4      1         2           2                  2            0
-      """)
+    expect run_command("ties --seed 4 --manager Ada") == prints("ties-seed-4-ada.txt")
   })
 }
 
 test "with no ties to list, there's no table" with scenarios {
   with_tool(() => {
-    expect run_command("ties - --manager Cleo", input: three_ties()) == prints("""
-      What each tie changes alone
-      ---------------------------
-      Listed: 0 of 3.
-      """)
+    expect run_command("ties - --manager Cleo", input: three_ties())
+      == prints("ties-none-listed.txt")
     expect run_command("ties -", input: `{"players":{},"teams":[],"weeks":[]}`).stdout
       .ends_with("\nListed: 0 of 0.\n")
   })
@@ -221,45 +177,16 @@ fn with_fee(season: [u8], fee: Str) -> List<u8> {
 
 test "a fee gets a line in the overview and comes off the budgets, unless it's 0" with scenarios {
   with_tool(() => {
-    expect run_command("replay -", input: with_fee(example, "2"))
-      == CommandResult { stdout: fee_report.utf8_lossy() }
-    expect run_command("replay -", input: with_fee(example, "0"))
-      == CommandResult { stdout: example_report.utf8_lossy() }
+    expect run_command("replay -", input: with_fee(example, "2")) == prints("three-weeks-fee.txt")
+    expect run_command("replay -", input: with_fee(example, "0")) == prints("three-weeks.txt")
   })
 }
 
 test "the fee is no part of a bid or of a tie's name" with scenarios {
   season = with_fee(example.replace(`"bid": 95`, `"bid": 89`), "2")
   with_tool(() => {
-    expect run_command("replay - --manager Ben", input: season) == prints("""
-      Account for Ben
-      ---------------
-      2 claims of yours ended differently. At the end of the season:
-        old: You have $9 left, and only here do you have Bale, Thistle.
-        new: You have $88 left, and only here do you have Bolt, Nettles.
-
-      #2 Week 1, choice 1: $10 for Nettles (RB), dropping Bale
-        old: Lost. Ada bid the same, and when the night began was number 1 in the priority
-             order. You were number 2.
-        new: Won.
-        why: In week 1, Ada and Ben both bid $10 for Nettles. Ada began the night ahead, which
-             is all that the old module looks at. But Ada had since won Quarry and gone to the
-             back, so the new processing put Ben first.
-
-      #5 Week 3, choice 1: $89 for Thistle (WR), dropping Bolt
-        old: Won.
-        new: Lost. When its turn came, you had only $88.
-        why: It follows from #2 (in week 1, Ben gains Nettles and drops Bale). That goes back
-             to the week 1 tie between Ada and Ben.
-      """)
-    expect run_command("ties -", input: season) == prints("""
-      What each tie changes alone
-      ---------------------------
-      Listed: 1 of 1.
-
-       Tie  Changed  Stale  Managers  First week  Players elsewhere  Budgets off
-      1:10        5      1         3           1                  7            3
-      """)
+    expect run_command("replay - --manager Ben", input: season) == prints("fee-outside-bid.txt")
+    expect run_command("ties -", input: season) == prints("ties-with-fee.txt")
   })
 }
 
@@ -273,60 +200,8 @@ test "a bid of $0 pays the fee, in a turned league too" with scenarios {
   ])
 
   with_tool(() => {
-    expect run_command("replay - --tie 1:0", input: with_fee(season, "3")) == prints("""
-      Waiver night replayed
-      ---------------------
-      3 managers, 1 week, 3 claims.
-      Each winning claim also costs a fee of $3.
-      Turning only tie 1:0 changes the result of 2 claims.
-
-      How far apart the two leagues are after each week
-      -------------------------------------------------
-      Week  Claims  Changed  Players elsewhere  Budgets off  Priority order
-         1       3        2                  3            2  differs
-
-      What came of the week 1 tie between Ada and Ben
-      -----------------------------------------------
-      In week 1, Ada and Ben both bid $0 for Nettles. Ada began the night ahead, which is all
-      that the old module looks at. But Ada had since won Quarry and gone to the back, so the
-      new processing put Ben first. That changes 2 claims, for 2 managers. Under the new
-      processing:
-
-      #1  week 1    Ada misses Nettles and doesn't drop Acre
-      #2  week 1    Ben gains Nettles and drops Bale
-
-      Account for Ada, with only tie 1:0 turned
-      -----------------------------------------
-      1 claim of yours ended differently. At the end of the season:
-        old: You have $93 left, and only here do you have Nettles.
-        new: You have $96 left, and only here do you have Acre.
-
-      #1 Week 1, choice 2: $0 for Nettles (RB), dropping Acre
-        old: Won.
-        new: Lost. Ben bid the same, and at that moment was number 1 in the priority order.
-             You were number 3.
-        why: In week 1, Ada and Ben both bid $0 for Nettles. Ada began the night ahead, which
-             is all that the old module looks at. But Ada had since won Quarry and gone to the
-             back, so the new processing put Ben first.
-
-      Account for Ben, with only tie 1:0 turned
-      -----------------------------------------
-      1 claim of yours ended differently. At the end of the season:
-        old: You have $100 left, and only here do you have Bale.
-        new: You have $97 left, and only here do you have Nettles.
-
-      #2 Week 1, choice 1: $0 for Nettles (RB), dropping Bale
-        old: Lost. Ada bid the same, and when the night began was number 1 in the priority
-             order. You were number 2.
-        new: Won.
-        why: In week 1, Ada and Ben both bid $0 for Nettles. Ada began the night ahead, which
-             is all that the old module looks at. But Ada had since won Quarry and gone to the
-             back, so the new processing put Ben first.
-
-      Account for Cleo, with only tie 1:0 turned
-      ------------------------------------------
-      Every claim of yours ended the same way.
-      """)
+    expect run_command("replay - --tie 1:0", input: with_fee(season, "3"))
+      == prints("fee-on-zero-bid.txt")
   })
 }
 
@@ -341,36 +216,17 @@ test "a win on a second look pays the fee, and a lost claim doesn't" with scenar
   ])
 
   with_tool(() => {
-    expect run_command("replay - --manager Ada", input: with_fee(season, "5")) == prints("""
-      Account for Ada
-      ---------------
-      1 claim of yours ended differently. At the end of the season:
-        old: You have $85 left, and only here do you have Nettles.
-        new: You have $60 left, and only here do you have Oxbow.
-
-      #1 Week 1, choice 1: $20 for Oxbow (RB), dropping Nettles
-        old: Lost. When its turn came, Nettles wasn't yours to drop.
-        new: Won on a second look. When its turn came, Nettles wasn't yours to drop.
-        why: In week 1, Ada's bid for Oxbow couldn't be met when its turn came, and the old
-             module never goes back to a claim. The new processing awarded it once Ada had won
-             Nettles.
-      """)
+    expect run_command("replay - --manager Ada", input: with_fee(season, "5"))
+      == prints("fee-on-second-look.txt")
   })
 }
 
 // The example's first week. Nettles goes to Ada in the old league, and to Ben in the new.
 fn tie_for_nettles() -> List<Bid> { Season.read(example).weeks[0] }
 
-const reports = embed "../test/reports/"
-
-fn prints_report(file: Str) -> CommandResult {
-  (_, text) = reports.first_where(((name, _)) => name == file) else panic("there's no such report")
-  CommandResult { stdout: text.utf8_lossy() }
-}
-
 test "a short budget isn't blamed on a tie that saved the manager money" with scenarios {
   with_tool(() => {
-    expect run_command("replay --seed 1 --manager Femi") == prints_report("seed-1-femi.txt")
+    expect run_command("replay --seed 1 --manager Femi") == prints("seed-1-femi.txt")
   })
 }
 
@@ -388,7 +244,7 @@ test "a short budget follows from the costlier origin, or the later of equals" w
   ])
 
   with_tool(() => {
-    expect run_command("replay - --manager Ben", input: season) == prints_report(file)
+    expect run_command("replay - --manager Ben", input: season) == prints(file)
   })
 }
 
@@ -405,7 +261,7 @@ test "a changed priority order isn't blamed on a claim that a fallback replaced"
   ])
 
   with_tool(() => {
-    expect run_command("replay -", input: season) == prints_report("fallback.txt")
+    expect run_command("replay -", input: season) == prints("fallback.txt")
 
     // The claim for Rufus Vetch is changed by tie 5:10, and not by 1:5.
     expect run_command("replay --seed 940 --manager Femi").stdout
@@ -426,7 +282,7 @@ test "a changed priority order isn't blamed on a wait that moved nobody" with sc
   ])
 
   with_tool(() => {
-    expect run_command("replay -", input: season) == prints_report("swapped-wins.txt")
+    expect run_command("replay -", input: season) == prints("swapped-wins.txt")
   })
 }
 
@@ -438,7 +294,7 @@ test "a budget that covers the bid alone is said not to cover the fee" with scen
 
   season = with_fee(example.replace(`"bid": 95`, "\"bid\": {amount}"), "2")
   with_tool(() => {
-    expect run_command("replay - {options}", input: season) == prints_report(file)
+    expect run_command("replay - {options}", input: season) == prints(file)
   })
 }
 
@@ -455,7 +311,7 @@ test "a second look isn't blamed if the old league had used up the drop" with sc
   ])
 
   with_tool(() => {
-    expect run_command("replay -", input: season) == prints_report("drop-gone.txt")
+    expect run_command("replay -", input: season) == prints("drop-gone.txt")
   })
 }
 
@@ -464,8 +320,7 @@ test "a second look isn't blamed if the old league couldn't pay for both wins" w
     season_with([tie_for_nettles(), [bid("Ada", 70, "Oxbow", "Thistle"), bid("Ada", 1, "Thistle")]])
 
   with_tool(() => {
-    expect run_command("replay - --manager Ada", input: season)
-      == prints_report("too-poor-for-both.txt")
+    expect run_command("replay - --manager Ada", input: season) == prints("too-poor-for-both.txt")
   })
 }
 
@@ -477,7 +332,7 @@ test "a claim for one's own player follows from the drop that freed him elsewher
   ])
 
   with_tool(() => {
-    expect run_command("replay -", input: season) == prints_report("already-owned.txt")
+    expect run_command("replay -", input: season) == prints("already-owned.txt")
   })
 }
 
@@ -488,21 +343,21 @@ test "a full roster follows from the win that took its last spot" with scenarios
   ])
 
   with_tool(() => {
-    expect run_command("replay - --manager Ben", input: season) == prints_report("roster-full.txt")
+    expect run_command("replay - --manager Ben", input: season) == prints("roster-full.txt")
   })
 }
 
 test "room at a position follows from the player who was missed" with scenarios {
   season = season_with([tie_for_vetch(), [bid("Ada", 4, "Wren")]])
   with_tool(() => {
-    expect run_command("replay - --manager Ada", input: season) == prints_report("third-kicker.txt")
+    expect run_command("replay - --manager Ada", input: season) == prints("third-kicker.txt")
   })
 }
 
 test "a season in which nothing changes has every week and account all the same" with scenarios {
   season = season_with([[bid("Ben", 5, "Nettles"), bid("Ada", 5, "Nettles")], []])
   with_tool(() => {
-    expect run_command("replay -", input: season) == prints_report("no-changes.txt")
+    expect run_command("replay -", input: season) == prints("no-changes.txt")
   })
 }
 

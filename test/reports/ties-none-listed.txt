@@ -1,0 +1,3 @@
+What each tie changes alone
+---------------------------
+Listed: 0 of 3.
