@@ -4,6 +4,7 @@ import ./comparison { Comparison }
 import ./differences { BidId, Difference }
 import ./layout { heading, paragraph }
 import ./replay { Side }
+import ./wording { headline, origin_story, origin_title }
 
 pub fn account(comparison: Comparison, manager: Str) -> Text {
   // It ends with an entry for each of the manager's differences, or says that there are none.
@@ -102,9 +103,9 @@ fn number_in(order: [Text], manager: Str) -> Int {
 }
 
 fn explanation(comparison: Comparison, difference: Difference) -> Text {
-  beginning = "That goes back to {comparison.origin_title(difference.origin)}."
+  beginning = "That goes back to {origin_title(comparison, difference.origin)}."
   match difference.cause {
-    :rule(origin) => comparison.origin_story(origin)
+    :rule(origin) => origin_story(comparison, origin)
     :follows(earlier) => "It follows from {reference(comparison, earlier)}. {beginning}"
     :follows_in_priority(earlier) =>
       "The priority order differed because of {reference(comparison, earlier)}. {beginning}"
@@ -113,5 +114,5 @@ fn explanation(comparison: Comparison, difference: Difference) -> Text {
 
 fn reference(comparison: Comparison, position: Size) -> Text {
   difference = comparison.differences[position]
-  "#{position + 1} (in week {difference.id.week + 1}, {comparison.headline(difference)})"
+  "#{position + 1} (in week {difference.id.week + 1}, {headline(comparison, difference)})"
 }

@@ -54,7 +54,7 @@ test "a second look names the win that let it through, and not just the latest" 
 // The headline of each difference that follows `tie_for_ames`'s two.
 fn headlines_after_tie(take weeks: List<List<Bid>>) -> List<Text> {
   compared = Comparison.of(Season(positions(), teams(), [tie_for_ames()] + weeks))
-  compared.differences[2..].map(difference => compared.headline(difference))
+  compared.differences[2..].map(difference => headline(compared, difference))
 }
 
 test "a player whom a fallback drops isn't said to stay" {

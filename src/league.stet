@@ -114,3 +114,14 @@ pub fn rotate(edit priority: List<Text>, winner: Str) {
   priority.retain(other => other != winner)
   priority.push(winner)
 }
+
+// Counts the players who have different owners in the two leagues, or an owner in only one.
+pub fn players_elsewhere(one: League, other: League) -> Int {
+  one.owners.count((player, owner) => other.owners.get(player) != owner)
+    + other.owners.count((player, _) => not one.owners.has(player))
+}
+
+// Counts the managers whose budgets differ between the two leagues.
+pub fn budgets_off(one: League, other: League) -> Int {
+  one.budgets.count((manager, budget) => other.budget(manager) != budget)
+}

@@ -3,7 +3,8 @@ import unicode
 import ./comparison { Comparison }
 import ./differences { Origin }
 import ./layout { heading, paragraph }
-import ./league { League }
+import ./league { budgets_off, players_elsewhere }
+import ./wording { headline, origin_story, origin_title }
 
 pub fn overview(comparison: Comparison) -> Text {
   season = comparison.season
@@ -58,16 +59,6 @@ fn drift_table(comparison: Comparison) -> Text {
   unicode.format_table(rows, [:right, :right, :right, :right, :right])
 }
 
-// Counts the players who have different owners in the two leagues, or an owner in only one.
-pub fn players_elsewhere(one: League, other: League) -> Int {
-  one.owners.count((player, owner) => other.owners.get(player) != owner)
-    + other.owners.count((player, _) => not one.owners.has(player))
-}
-
-pub fn budgets_off(one: League, other: League) -> Int {
-  one.budgets.count((manager, budget) => other.budget(manager) != budget)
-}
-
 // Lists the differences that go back to one origin, each with the one that it follows from.
 fn spread(comparison: Comparison, origin: Origin, positions: [Size]) -> Text {
   managers =
@@ -83,15 +74,15 @@ fn spread(comparison: Comparison, origin: Origin, positions: [Size]) -> Text {
       "#{position + 1}",
       "week {difference.id.week + 1}",
       link,
-      comparison.headline(difference),
+      headline(comparison, difference),
     ]
     row
   })
 
   reach =
     "That changes {positions.size.with_noun("claim")}, for {managers.size.with_noun("manager")}."
-  heading("What came of {comparison.origin_title(origin)}")
-    + paragraph("", "{comparison.origin_story(origin)} {reach} Under the new processing:")
+  heading("What came of {origin_title(comparison, origin)}")
+    + paragraph("", "{origin_story(comparison, origin)} {reach} Under the new processing:")
     + "\n"
     + unicode.format_table(rows, [:right])
 }

@@ -2,8 +2,8 @@
 import unicode
 import ./differences { changed_bids }
 import ./layout { heading }
+import ./league { budgets_off, players_elsewhere }
 import ./night { Night }
-import ./overview { budgets_off, players_elsewhere }
 import ./replay { Week, legacy_nights }
 import ./season { Season }
 import ./tie { TieId, ties_in }

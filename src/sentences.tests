@@ -8,6 +8,7 @@ import ./helpers { one_line }
 import ./model { Model, model_ties, owner_in, place_in, team_in, team_refusal }
 import ./overview { overview }
 import ./replay { Side }
+import ./wording
 
 // Each drawn season under the new processing, and with each of its ties turned.
 fn drawn_comparisons(seed: u64) -> List<Comparison> {
@@ -225,7 +226,7 @@ test "what a headline says of a player is what became of him in the new league" 
     for difference in compared.differences {
       bid = model.bid(difference.id)
       fate = fate_of(model, difference.id)
-      headline = compared.headline(difference)
+      headline = wording.headline(compared, difference)
       expect headline.contains(" misses {bid.player}") == not fate.has_player
       if bid.drop is some(dropped) {
         expect headline.contains(" drops {dropped}") == fate.loses_drop
