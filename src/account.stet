@@ -3,7 +3,7 @@ import ./commissioner { Refusal }
 import ./comparison { Comparison }
 import ./differences { BidId, Difference }
 import ./layout { heading, paragraph }
-import ./replay { Side }
+import ./week { Side }
 import ./wording { headline, origin_story, origin_title }
 
 pub fn account(comparison: Comparison, manager: Str) -> Text {

@@ -8,7 +8,7 @@ import ./generators {
 }
 import ./helpers { one_line }
 import ./model { Model, ModelRound, RoundId, order_in, owner_in, team_in }
-import ./replay { Side }
+import ./week { Side }
 
 test "a short budget is blamed only on an origin that had cost the manager money" (seed: u64) {
   set_time_limit(120s)

@@ -10,8 +10,8 @@ import ./generators {
 import ./helpers { bid, positions, teams, tie_for_ames }
 import ./league { Bid, Team }
 import ./model { Model, RoundId, Turn, model_ties, owner_in, place_in, team_in }
-import ./replay { Side }
 import ./season { Season }
+import ./week { Side }
 
 test "each difference is put down to what really brought it about" (seed: u64) {
   for season in seasons_of_each_kind(seed) { check_causes(Comparison.of(season)) }

@@ -1,12 +1,13 @@
 // A replayed season with its differences, which is what the reports are written from.
 import ./differences { BidId, Difference, are_differences }
 import ./league { Bid, League }
-import ./replay { Side, Week, is_replay, legacy_nights }
+import ./replay { is_replay, legacy_nights }
 import ./roster_check { RosterRule }
 import ./season { Season }
 import ./shadow_rules { OrderUsed, ShadowRules }
 import ./tie { TieId }
 import ./turned { agree_until, replay_turned }
+import ./week { Side, Week }
 
 pub type Comparison {
   pub readonly season: Season,

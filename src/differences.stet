@@ -2,9 +2,9 @@
 // pick, and which is only tested.
 import ./causes/cause { cause_of }
 import ./causes/trail { Trail }
-import ./replay { Side, Week }
 import ./season { Season }
 import ./shadow_rules { ShadowRules }
+import ./week { Side, Week }
 
 // One of a season's bids. Both numbers count from 0.
 pub data BidId { week: Size, index: Size }

@@ -3,10 +3,10 @@
 import ./commissioner { Position, Refusal, RosterFault }
 import ./differences { BidId }
 import ./league { Bid, Team }
-import ./replay { Side }
 import ./season { Season }
 import ./shadow_rules { OrderUsed, ShadowRules }
 import ./tie { TieId }
+import ./week { Side }
 
 // One look at a bid, which won if it has no refusal. Teams are always in priority order.
 pub data Turn { index: Size, refusal: Refusal?, before: List<Team>, after: List<Team> }

@@ -4,10 +4,11 @@ import ./differences { changed_bids }
 import ./layout { heading }
 import ./league { budgets_off, players_elsewhere }
 import ./night { Night }
-import ./replay { Week, legacy_nights }
+import ./replay { legacy_nights }
 import ./season { Season }
 import ./tie { TieId, ties_in }
 import ./turned { leaves_a_trace, replay_turned }
+import ./week { Week }
 
 // What one tie changes. `changed` and `stale` count bids.
 data Effect {

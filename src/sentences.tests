@@ -7,7 +7,7 @@ import ./generators { comparisons_ending_in_a_tie, seasons_of_each_kind }
 import ./helpers { one_line }
 import ./model { Model, model_ties, owner_in, place_in, team_in, team_refusal }
 import ./overview { overview }
-import ./replay { Side }
+import ./week { Side }
 import ./wording
 
 // Each drawn season under the new processing, and with each of its ties turned.

@@ -1,10 +1,11 @@
 // The turned league, which runs a season as the old module would, except within one tie.
 import ./night { Night, agree_above }
-import ./replay { Week, is_carried_over, is_legacy_season, is_replay }
+import ./replay { is_legacy_season, is_replay }
 import ./roster_check { RosterRule }
 import ./season { Season }
 import ./single_pass
 import ./tie { TieId }
+import ./week { Week, is_carried_over }
 
 // Until the tie comes up, every award is the old module's.
 pub spec fn agree_until(tie: TieId, weeks: [Week]) -> Bool {

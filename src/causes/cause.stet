@@ -1,7 +1,7 @@
 // Picks the rule that explains a difference, by why its bid was refused in the league where it
 // lost. Each rule has a file in this folder. differences.tests has examples of them all.
 import /src/differences { BidId, Cause, Swap }
-import /src/replay { Side }
+import /src/week { Side }
 import ./priority_order { cause_of_swap }
 import ./refusal { cause_of_refusal }
 import ./second_look { cause_of_late_win, waiting_lifts_refusal }

@@ -1,7 +1,7 @@
 // Why two equal bids changed places: the new tie-break, or an earlier change to the priority order.
 // NOTES.md gives the rule.
 import /src/differences { BidId, Cause, Swap }
-import /src/replay { Side }
+import /src/week { Side }
 import ./refusal { cause_of_refusal }
 import ./round { Round }
 import ./trail { Trail }

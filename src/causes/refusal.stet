@@ -2,7 +2,7 @@
 import /src/commissioner { Refusal }
 import /src/differences { BidId }
 import /src/league { Bid }
-import /src/replay { Side }
+import /src/week { Side }
 import ./trail { Trail }
 
 // Returns the latest difference that helped to get this bid refused on one side only.

@@ -1,7 +1,7 @@
 // Why a bid that the old module refused won on a second look. The second look itself is the cause
 // only if going back to the bid could have helped the old league too. NOTES.md gives the rule.
 import /src/differences { BidId, Cause }
-import /src/replay { Side }
+import /src/week { Side }
 import ./refusal { cause_of_refusal, push_toward }
 import ./short_budget { cause_of_short_budget }
 import ./trail { Trail }

@@ -1,6 +1,6 @@
 // Why a manager could pay for a bid in only one league. README.md gives the rule.
 import /src/differences { BidId, Difference, Origin }
-import /src/replay { Side }
+import /src/week { Side }
 import ./trail { Trail }
 
 // Returns the latest win that took money under `short`, from the origin that had cost the manager

@@ -2,9 +2,9 @@
 import /src/commissioner { Position, Refusal }
 import /src/differences { BidId, Difference }
 import /src/league { Bid, Dollars }
-import /src/replay { Side, Week }
 import /src/shadow_rules { ShadowRules }
 import /src/single_pass { legacy_turn }
+import /src/week { Side, Week }
 
 pub data Trail {
   positions: read Map<Text, Position>,
