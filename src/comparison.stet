@@ -1,7 +1,8 @@
 // A replayed season with its differences, which is what the reports are written from.
 import ./differences { BidId, Difference, are_differences }
 import ./league { Bid, League }
-import ./replay { is_replay, legacy_nights }
+import ./legacy_season { legacy_nights }
+import ./replay { is_replay }
 import ./roster_check { RosterRule }
 import ./season { Season }
 import ./shadow_rules { OrderUsed, ShadowRules }

@@ -3,7 +3,7 @@
 import random { Rng }
 import ./commissioner { OldLeague, Position }
 import ./league { Bid, Dollars, League, Team }
-import ./replay { RuleBroken, audit }
+import ./legacy_season { RuleBroken, audit }
 import ./season { Season }
 
 const week_count = 14

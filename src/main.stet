@@ -5,9 +5,9 @@ import system
 import ./account { account }
 import ./comparison { Comparison }
 import ./invent { invent }
+import ./legacy_season { RuleBroken }
 import ./overview { overview }
 import ./ranking { ranking }
-import ./replay { RuleBroken }
 import ./season { Season }
 import ./tie { TieId, ties_in }
 

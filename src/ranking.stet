@@ -3,8 +3,8 @@ import unicode
 import ./differences { changed_bids }
 import ./layout { heading }
 import ./league { budgets_off, players_elsewhere }
+import ./legacy_season { legacy_nights }
 import ./night { Night }
-import ./replay { legacy_nights }
 import ./season { Season }
 import ./tie { TieId, ties_in }
 import ./turned { leaves_a_trace, replay_turned }

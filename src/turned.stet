@@ -1,6 +1,7 @@
 // The turned league, which runs a season as the old module would, except within one tie.
+import ./legacy_season { is_legacy_season }
 import ./night { Night, agree_above }
-import ./replay { is_legacy_season, is_replay }
+import ./replay { is_replay }
 import ./roster_check { RosterRule }
 import ./season { Season }
 import ./single_pass

@@ -1,8 +1,8 @@
 import ./generators { seasons_of_each_kind }
 import ./helpers { bid, positions, teams, tie_for_ames }
 import ./league { Bid, Dollars, League }
+import ./legacy_season { legacy_nights }
 import ./model { model_season, model_ties }
-import ./replay { legacy_nights }
 import ./tie { ties_in }
 
 // Each week's awards, with the first week's tie at this amount turned.
