@@ -3,7 +3,7 @@
 import random { Rng }
 import ./commissioner { OldLeague, Position }
 import ./league { Bid, Dollars, League, Team }
-import ./legacy_season { RuleBroken, audit }
+import ./legacy_season { audited_night }
 import ./season { Season }
 
 const week_count = 14
@@ -37,14 +37,12 @@ pub fn invent(seed: Int) -> Season {
   teams = draft(edit rng, players)
 
   var old_league = OldLeague.open(positions, teams, fee: 0)
-  var standings = copy teams, weeks = List<List<Bid>>()
+  var standings = League.of(teams) catch _ { panic("drafted teams are valid") }
+  var weeks = List<List<Bid>>()
   for week in 0..week_count {
     for edit player in players { player.form += rng.between(-15, 15) }
     bids = invent_bids(edit rng, players, standings)
-    opening = League.of(standings) catch _ { panic("drafted and audited teams are valid") }
-    results = old_league.process(bids)
-    standings = old_league.teams()
-    if audit(opening, bids, positions, results, standings) is none { fail RuleBroken { week } }
+    standings = audited_night(edit old_league, standings, bids, positions, week).league
     weeks.push(bids)
   }
 
@@ -73,17 +71,18 @@ fn draft(edit rng: Rng, players: [Player]) -> List<Team> {
   teams
 }
 
-fn invent_bids(edit rng: Rng, players: [Player], teams: [Team]) -> List<Bid> {
+fn invent_bids(edit rng: Rng, players: [Player], standings: League) -> List<Bid> {
   unowned = players
-    .filter(player => not teams.any(team => team.roster.has(player.name)))
+    .filter(player => not standings.owners.has(player.name))
     .sorted_by(player => -player.form)
 
   var bids = List<Bid>()
-  for team in teams.sorted_by(team => team.manager[..]) {
-    roster = players.filter(player => team.roster.has(player.name))
+  for manager in managers {
+    budget = standings.budget(manager)
+    roster = players.filter(player => standings.owners.get(player.name) == manager)
     var wishes = List<Bid>()
     for position in rng.sample(Position.all, rng.between(1, 3)) {
-      wishes.append(bids_for_position(edit rng, team, position, roster, unowned))
+      wishes.append(bids_for_position(edit rng, manager, budget, position, roster, unowned))
     }
 
     bids.append(wishes.sorted_by(bid => -bid.amount))
@@ -96,7 +95,8 @@ fn invent_bids(edit rng: Rng, players: [Player], teams: [Team]) -> List<Bid> {
 // wins. `unowned` has the best form first.
 fn bids_for_position(
   edit rng: Rng,
-  team: Team,
+  manager: Str,
+  budget: Int,
   position: Position,
   roster: [Player],
   unowned: [Player],
@@ -107,13 +107,13 @@ fn bids_for_position(
   weakest = spare.min_by(player => player.form) else panic("a legal roster has every position")
   targets = unowned.filter(player => player.position == position and player.form > weakest.form)
 
-  var amounts = usual_amounts.filter(amount => amount <= team.budget)
+  var amounts = usual_amounts.filter(amount => amount <= budget)
   var bids = List<Bid>()
   for target in rng.sample(targets.first_items(3), rng.between(1, 3)) {
     amount = rng.choice(amounts) else panic("anyone can bid nothing")
     amounts.retain(lower => lower <= amount)
     drop: Text? = if rng.chance(0.05) { none } else { weakest.name }
-    bids.push(Bid { manager: team.manager, player: target.name, amount, drop })
+    bids.push(Bid { manager, player: target.name, amount, drop })
   }
 
   bids

@@ -34,19 +34,38 @@ pub fn legacy_nights(season: Season) -> List<Night> {
     invariant nights.size == week and are_consecutive(season, nights)
 
     opening = nights.last()?.league else season.opening()
-    results = old_league.process(bids)
-    night = audit(opening, bids, season.players, results, old_league.teams())
-      else fail RuleBroken { week }
-    nights.push(night)
+    nights.push(audited_night(edit old_league, opening, bids, season.players, week))
   }
 
   nights
 }
 
+// Has the old module run one night. `opening` is the league that it should be starting from.
+pub fn audited_night(
+  edit old_league: OldLeague,
+  take opening: League,
+  bids: [Bid],
+  positions: Map<Text, Position>,
+  week: Size,
+) -> Night {
+  claim if succeeds {
+    identical(result.opening, old opening) and result.bids == bids and result.is_highest_first()
+  }
+
+  claim if succeeds {
+    every rule: RosterRule {
+      if rule.is_pythons() { rule.passes_awards(result, positions) }
+    }
+  }
+
+  results = old_league.process(bids)
+  audit(opening, bids, positions, results, old_league.teams()) else fail RuleBroken { week }
+}
+
 // Nothing is proved about Python, so this repeats its night in a Night, where the rules are proved.
 // Returns none unless each bid got the right answer at its turn, and the awards lead to the teams
 // that Python holds.
-pub fn audit(
+fn audit(
   take opening: League,
   bids: [Bid],
   positions: Map<Text, Position>,
