@@ -31,10 +31,9 @@ fn cause_of_order(trail: Trail, pair: [Text], week: Size) -> Cause? {
   for amount in Set.of(wins.map(index => bids[index].amount)).keys().sorted() {
     legacy = Round.of(nights.legacy, pair, amount, :when_night_began)
     shadow = Round.of(nights.shadow, pair, amount, trail.rules.order_used(week, amount))
-    deciding = [legacy.deciding_win(shadow), shadow.deciding_win(legacy)].filter_map(
-      win => trail.position_of(BidId { week, index: try win })
-    )
-    if deciding.max() is some(at) {
+    deciding = [legacy.deciding_win(shadow), shadow.deciding_win(legacy)]
+    changed = deciding.filter_map(win => trail.position_of(BidId { week, index: try win }))
+    if changed.max() is some(at) {
       return :follows_in_priority(holdup_behind(trail, at) else at)
     }
 
