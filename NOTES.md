@@ -38,10 +38,10 @@ These hold in a turned league too, except for 4 and 6.
 - An invented season has 8 managers, 14 weeks and budgets of $100. Its managers bid on what they see in
   the old league, so a bid may name a player who is owned, or a drop who isn't theirs, in the new one.
   Such a bid loses.
-- The highest bid always goes first, and rank orders only a manager's own equal bids. So a second
-  choice at $20 is tried before a first choice at $10.
-- A bid of $0 is allowed. A winner goes to the back even if nobody else bid, and the priority order is
-  never reset.
+- Rank orders only a manager's own equal bids. So a second choice at $20 is tried before a first choice
+  at $10.
+- A bid of $0 is allowed.
+- A winner goes to the back even if nobody else bid, and the priority order is never reset.
 - A player who was just won can be dropped by another claim that night.
 - A claim that is waiting for a second look doesn't hold its player against lower bids.
 - A wrong winner or a false reason from the old module counts as a broken rule, even while a season

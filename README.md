@@ -1,33 +1,56 @@
 # Waiver Night Replayed
 
-Replays a fantasy football season's waiver claims through the commissioner's old Python module and
-through a new claim processing. It shows how each changed tie spreads through the season, and gives
-each manager an account of the claims that win under one and lose under the other. It can also turn one tie alone, and rank
-the ties by what each changes.
+This command shows a fantasy football league what new rules for handing out players would have done to
+a season. It replays the season twice, through the old Python module of the league's commissioner and
+through a new claim processing. Then it tells each manager which of their claims won in one league and
+lost in the other, and why.
 
-Both take the highest bid first, send each winner to the back of the priority order, and use the old
-module's roster checks. They differ in two ways:
+## How a waiver night works
+
+Each manager has a roster of players and a budget. Once a week, on waiver night, the managers compete
+for the players whom nobody owns.
+
+- A **waiver claim** is a manager's sealed bid for one of those players. A manager can make several,
+  and ranks them. Claims take their turns from the highest bid down, and each winner pays their bid.
+- A **drop** is a player whom a claim names, and whom the manager gives up only if that claim wins.
+- The **priority order** is a list of the managers that settles equal bids, in favor of the one who is
+  further ahead. Each winner goes to the back of it.
+- A claim **can be met** if nobody has owned its player at any time that night, any drop is the
+  manager's, the budget covers the bid and any fee, and the commissioner's checks pass the roster that it
+  would leave. So a player who is dropped can't be claimed until the next week.
+- A **second look** is another try, later that night, at a claim that couldn't be met at its turn. For
+  example, a claim that drops a manager's only kicker can be met once they've won another kicker.
+
+The two processings use the same roster checks, and differ in two ways:
 
 | | Old (legacy/fantasy_league.py) | New (src/processing.stet) |
 |-|-|-|
 | Equal bids go by | the priority order when the night began | the order at that moment |
-| A claim that can't be met at its turn | is lost | gets another look after every award |
+| A claim that can't be met at its turn | is lost | gets a second look after every award |
 
-## Running it
+## Replaying a season
 
-Building needs Python 3.11 or later and a C compiler. The program needs the rest of out/ beside it.
+Building needs Stet, Python 3.11 or later and a C compiler. From this folder, these commands build the
+program, and print one manager's account of a small example season:
 
     stet release -o out/waivers
+    out/waivers replay examples/three-weeks.json --manager Ada
 
-    out/waivers replay                           # an invented season
-    out/waivers replay --seed 3 --manager Ada    # one manager's account of another
-    out/waivers replay examples/three-weeks.json
-    out/waivers ties --seed 1                    # what each tie changes alone
-    out/waivers replay --seed 1 --tie 4:10       # the report for one of them
-    out/waivers invent --seed 3 > season.json    # to edit, and then replay
+The second command prints this:
 
-The report for the small example is in [examples/three-weeks.txt](examples/three-weeks.txt). Here is
-one of its entries:
+    Account for Ada
+    ---------------
+    2 claims of yours ended differently. At the end of the season:
+      old: You have $55 left, and only here do you have Oxbow.
+      new: You have $80 left, and only here do you have Acre.
+
+    #1 Week 1, choice 2: $10 for Nettles (RB), dropping Acre
+      old: Won.
+      new: Lost. Ben bid the same, and at that moment was number 1 in the priority order.
+           You were number 3.
+      why: In week 1, Ada and Ben both bid $10 for Nettles. Ada began the night ahead, which
+           is all that the old module looks at. But Ada had since won Quarry and gone to the
+           back, so the new processing put Ben first.
 
     #3 Week 2, choice 1: $15 for Oxbow (RB), dropping Nettles
       old: Won.
@@ -35,8 +58,32 @@ one of its entries:
       why: It follows from #1 (in week 1, Ada misses Nettles and doesn't drop Acre). That
            goes back to the week 1 tie between Ada and Ben.
 
-In the weekly table, "Changed" counts the claims that end differently, "Players elsewhere" the
-players whose owner differs between the two leagues, and "Budgets off" the managers whose budget does.
+Without `--manager`, it prints the whole report, as in
+[examples/three-weeks.txt](examples/three-weeks.txt). That has a weekly table, a "What came of" section
+for each *origin*, and every manager's account. An origin is the tie or second look that a run of changed
+claims goes back to. In the table, "Changed" counts the claims that end differently, "Players elsewhere"
+the players whose owner differs between the two leagues, and "Budgets off" the managers whose budget does.
+
+The program can also invent a season, and show what one tie changes alone:
+
+    out/waivers replay                           # an invented season
+    out/waivers replay --seed 3 --manager Ada    # one manager's account of another
+    out/waivers invent --seed 3 > season.json    # to edit, and then replay
+    out/waivers ties --seed 1                    # what each tie changes alone
+    out/waivers replay --seed 1 --tie 4:10       # the report for one of them
+
+If you move the program, keep the rest of out/ beside it. It exits with one of these codes:
+
+| Code | Meaning |
+|-|-|
+| 0 | It printed its answer, whether or not the two leagues differ. |
+| 1 | The old module broke a league rule. |
+| 2 | An option, the season or the tie is wrong. |
+| 3 | Some of the output was lost. |
+| 101 | It crashed. If the Python raised an exception, this comes with a stack trace. |
+| 141 | The reader of its output went away. |
+
+## Writing a season
 
 A season's file looks like [examples/three-weeks.json](examples/three-weeks.json), and `-` reads it
 from standard input. The teams are in priority order, each manager's claims for a week are in order
@@ -49,21 +96,6 @@ league, and a claim can't be met unless the budget covers both. Reports show bid
 and budgets after fees. [examples/three-weeks-fee.txt](examples/three-weeks-fee.txt) is the example's
 report with `"fee": 2`. Invented seasons have no fee.
 
-It exits with 0 whether or not the results differ, 1 if the old module breaks a league rule, 2 for
-a wrong option, season or tie, 3 if output was lost, and 141 if its reader went away.
-
-## Why a budget fell short
-
-Many differences can add up to a short budget, and an account names one. It takes the manager's changed
-claims that had been paid for when the claim's turn came. For each *origin*, the tie or second look that
-heads a "What came of" section, it adds up what they cost in the league where the budget fell short,
-less what they cost in the other, fees included. The claim follows from the costliest origin's latest
-win that took money in the short league. If origins cost the same, it takes the one whose win is later.
-
-So the origin that's named had always cost the manager money. But no rule is always right here, and this
-one only adds up. It doesn't replay the season without that origin, so the claim might have fallen short
-anyway, and a cheaper origin might have been enough. `ties` shows what each tie changes alone.
-
 ## Turning one tie
 
 A tie is all of a week's claims at one amount, if at least two managers made them, whichever players
@@ -72,7 +104,7 @@ would, except that this one tie goes by the priority order at that moment.
 
 `replay --tie WEEK:AMOUNT` prints the usual report, in which "new" means the turned league, as in
 [examples/three-weeks-turned.txt](examples/three-weeks-turned.txt). `ties` takes a season as `replay`
-does, turns each tie alone, and lists those that change a claim's result:
+does, turns each tie alone, and lists those that change a claim's result. The table of `ties --seed 1` is:
 
     Listed: 4 of 49.
 
@@ -89,6 +121,18 @@ columns are for the season's end. The most changed claims come first, then the e
 higher amount. `--manager NAME` keeps the ties that change a claim of that manager's, with the whole
 league's figures.
 
+## Why a budget fell short
+
+Many differences can add up to a short budget, and an account names one. It takes the manager's changed
+claims that had been paid for when the claim's turn came. For each origin, it adds up what they cost in
+the league where the budget fell short, less what they cost in the other, fees included. The claim
+follows from the costliest origin's latest win that took money in the short league. If origins cost the
+same, it takes the one whose win is later.
+
+So the origin that's named had always cost the manager money. But no rule is always right here, and this
+one only adds up. It doesn't replay the season without that origin, so the claim might have fallen short
+anyway, and a cheaper origin might have been enough. `ties` shows what each tie changes alone.
+
 ## Known limits
 
 - **The cause that's named needn't be the only one.** In particular, a second look is still blamed if
@@ -96,7 +140,7 @@ league's figures.
   or a missing drop, or if the roster checks would then have refused the claim.
 - **Two origins can share a title.** `replay --seed 276` has two sections called "What came of the week 4
   tie between Esme and Ada", one for $10 and one for $5, and an account doesn't say which it means.
-- **`ties` can take a minute or more for 100 managers,** since it replays the season once for each tie.
+- **`ties` can take a minute or more for 100 managers,** since it may replay the season for each tie.
 
 ## What's proved
 
@@ -111,22 +155,18 @@ that's because the Python's answers are checked on every run.
 - A manager loses a player only if a winning claim of theirs named him as its drop.
 - No award leaves its winner with a roster that the commissioner's checks refuse.
 
-Under the new processing:
+These hold under the new processing:
 
 - Every award goes to the highest bid that can be met at that moment. Among equal bids it goes to the
   manager who is ahead at that moment, and then by that manager's ranking. The winner moves to the back.
 - A night ends only when no claim can be met.
 
-A claim *can be met* if nobody has owned its player at any time that night, its drop is the manager's,
-the budget covers the bid and the fee, and the checks pass the roster that it would leave. So a player
-who is dropped can't be claimed until the next week.
-
-In a turned league:
+This holds in a turned league:
 
 - Every award before the tie is the old module's, in the same order. Who wins from the tie on is only
   tested.
 
-In the reports:
+These hold for the reports:
 
 - The claims picked for a manager's account are just those of theirs that win in one league and lose in
   the other, each once. That holds with `--tie` too.
@@ -134,7 +174,7 @@ In the reports:
 - When `ties` replays a season with a tie turned, it makes a row just if a claim ends differently, and
   the row's managers are just those with such a claim. Its other figures, and which ties it can skip
   without a replay, are only tested.
-- The rows are sorted in the order given above. Without `--manager`, sorting loses none.
+- The rows are sorted in the order that "Turning one tie" gives. Without `--manager`, sorting loses none.
 
 ### Where the proofs stop
 
@@ -152,20 +192,18 @@ In the reports:
 
 ## What's only tested
 
-Drawn seasons, of three managers and up to seven weeks, are compared with a slow model of both
-processings that has its own roster rules (src/model.tests). So are their turned leagues. Many of the
-seasons have a fee. That covers:
+The tests draw seasons of three managers and up to seven weeks, many of them with a fee. They compare
+each, and its turned leagues, with a slow model that has its own roster rules (src/model.tests).
 
-- The old module's choice of winners, and the reason that either processing gives for a refusal.
-- Each cause. The difference that a claim "follows from" is the latest one that took its player, or
-  that moved the roster or ownership toward its loss. Where a delayed win did that, it's the difference
-  that held that win up. A short budget goes by the rule above, and a changed priority order and a
-  second look by those in NOTES.md.
-- Each sentence of an account and of the overview, with its places, amounts and players, such as
+- The old module picks the model's winners, and both processings give its reason for each refusal.
+- Each cause is the one that the model picks. The difference that a claim "follows from" is the latest
+  one that took its player, or that moved the roster or ownership toward its loss. A short budget goes by
+  the rule above, and NOTES.md has the rules for a changed priority order, a second look and a delayed win.
+- Each sentence of an account and of the overview has the true places, amounts and players, such as
   whom a manager misses or drops, and which win a second look waited for.
-- A turned league's winners and reasons from its tie on, and that every difference goes back to that
-  tie.
-- Every figure of `ties`, that each row agrees with `replay --tie`, and that no tie is left out.
+- A turned league has the model's winners and reasons from its tie on, and every difference goes back to
+  that tie.
+- Every figure of `ties` is the model's, each row agrees with `replay --tie`, and no tie is left out.
   `ties` skips the later weeks of a tie that changes neither its night's winners nor the league.
 
 That model picks causes by the program's own rules, so src/blame.tests checks drawn seasons without them:
@@ -177,8 +215,5 @@ That model picks causes by the program's own rules, so src/blame.tests checks dr
 - Where a second look is blamed, the old league still had a free player who would have mended the
   refusal, and the money for both claims.
 
-These are tested in other ways:
-
-- The roster checks, for every roster with up to five players at each position, in order and shuffled.
-- That the command prints every manager's account.
-- Reading a season's file, with its fee, and inventing one.
+Other tests try the roster checks on every roster with up to five players at each position, in order and
+shuffled. They also read and invent seasons, and check that the command prints every manager's account.
