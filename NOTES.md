@@ -4,16 +4,16 @@
 These hold in a turned league too, except for 4 and 6.
 
 1. No player is on two rosters.
-2. No budget goes below zero. I pay my bid and the whole fee once for each claim that I win, and
-   nothing for one that I lose. Every budget that a report shows or counts is after fees. But the fee
-   isn't part of a bid, so it changes neither the order of claims, the bids that a report shows nor a
-   tie's name. A fee of 0 is the same as none, and no report mentions it.
+2. No budget goes below zero. I pay my bid and the whole fee once for each claim that I win, even at $0,
+   and nothing for one that I lose. Every budget and cost that a report shows or counts takes in the fee.
+   But the fee isn't part of a bid, so it changes neither the order of claims, the bids that a report
+   shows nor a tie's name. A fee of 0 is the same as none, and no report mentions it.
 3. My player is dropped only if the claim that names him succeeds.
 4. Under the new processing, the highest bid that can be met wins. Equal bids are settled by the
    priority order as it stands at that moment.
 5. No award leaves me with a roster that the commissioner's checks refuse.
 6. Under the new processing, my claim gets another look after every award, and the night doesn't end
-   while it could be met.
+   while it could be met. While it waits, it doesn't hold its player against lower bids.
 7. My account has every claim of mine that ended differently, and no others.
 8. Each week opens with the league that the same processing left the week before.
 9. The cause that my account gives for a claim bears on it, and its places, amounts and players are
@@ -33,8 +33,7 @@ These hold in a turned league too, except for 4 and 6.
 
 ### Seasons and nights
 - A season is refused if it has an unknown field, player or manager, an illegal opening roster, or a
-  name that is blank or has a control character. Names have to match exactly. A fee is written as a bid
-  is, so `2.0`, `"2"` and `null` are refused.
+  name that is blank or has a control character. Names have to match exactly.
 - An invented season has 8 managers, 14 weeks and budgets of $100. Its managers bid on what they see in
   the old league, so a bid may name a player who is owned, or a drop who isn't theirs, in the new one.
   Such a bid loses.
@@ -43,7 +42,6 @@ These hold in a turned league too, except for 4 and 6.
 - A bid of $0 is allowed.
 - A winner goes to the back even if nobody else bid, and the priority order is never reset.
 - A player who was just won can be dropped by another claim that night.
-- A claim that is waiting for a second look doesn't hold its player against lower bids.
 - A wrong winner or a false reason from the old module counts as a broken rule, even while a season
   is being invented. So a change to its order of claims needs the same change in `legacy_turn`.
 
@@ -67,9 +65,9 @@ These hold in a turned league too, except for 4 and 6.
   origin, even if earlier differences set the scene for it, so one tie can have several "What came of"
   sections. If an equal bid had its turn first in both leagues and was refused in one, the other
   follows from that refusal.
-- **A short budget** goes by README.md's rule, in which even a $0 win costs money if there's a fee. One
-  win is later than another if it was awarded later in the short league. After a second look, that may
-  be the one with the lower number in the report.
+- **A short budget** goes by README.md's rule, in which one win is later than another if it was awarded
+  later in the short league. After a second look, that may be the one with the lower number in the
+  report.
 - **A second look** is an origin of its own if it passes three tests, even where the win that it waited
   for came from a tie.
   1. The wins that the claim waited through would lift the old module's refusal. If not, the account

@@ -94,7 +94,8 @@ A season may have a `"fee"` beside its players, teams and weeks. It's whole doll
 0 if left out. Each winning claim then costs its bid and the fee, in the old, the new and any turned
 league, and a claim can't be met unless the budget covers both. Reports show bids as they were made,
 and budgets after fees. [examples/three-weeks-fee.txt](examples/three-weeks-fee.txt) is the example's
-report with `"fee": 2`. Invented seasons have no fee.
+report with `"fee": 2`. A fee is written as a bid is, so `2.0`, `"2"` and `null` are refused. Invented
+seasons have no fee.
 
 ## Turning one tie
 
